@@ -1,0 +1,15 @@
+// A hit is an item as one query sees it. This module says how hits are ranked.
+
+// Items are numbered in their order of arrival.
+pub type ItemId = distinct Int
+
+// A sum of products of 32-bit weights, which is too wide for an Int.
+pub type Score = i128
+
+// Every hit for an item shares one copy of it, which is freed with the last of them.
+pub data Hit<T: Owned> { id: ItemId, score: Score, expires: Moment, item: Frozen<T> }
+
+// The higher score wins, and the later arrival wins a tie.
+pub fn Hit.outranks(self, other: Hit<T>) -> Bool {
+  @score > other.score or (@score == other.score and @id > other.id)
+}

@@ -1,0 +1,69 @@
+import ./hits { ItemId }
+
+fn at(seconds: Int) -> Moment { Moment.from_seconds(seconds) }
+
+fn hit_of(id: Int, score: Int, expires: Int) -> Hit<Int> {
+  Hit { id: ItemId(id), score, expires: at(expires), item: Frozen.of(id) }
+}
+
+// Offers a hit for each score and expiry time. Their items are 0, 1, 2 and so on.
+fn ranking_of(places: Size, offers: [(Int, Int)]) -> Ranking<Int> {
+  var ranking = Ranking<Int>.new(places)
+  for id, (score, expires) in offers { _ = ranking.offer(hit_of(id, score, expires)) }
+  ranking
+}
+
+fn Ranking.listed<T: Owned + Copy>(self) -> List<T> { @top().map(hit => hit.item.value) }
+
+test "the higher score comes first, and the later arrival wins a tie" {
+  expect ranking_of(3, [(5, 10), (9, 10), (5, 10), (1, 10)]).listed() == [1, 2, 0]
+}
+
+test "a worse hit that lives longer waits for its turn" {
+  var ranking = ranking_of(1, [(9, 10), (5, 20)])
+  expect ranking.listed() == [0] and ranking.next_expiry() == at(10)
+  _ = ranking.expire(at(10))
+  expect ranking.listed() == [1] and ranking.next_expiry() == at(20)
+}
+
+test "a hit is discarded once enough better ones live at least as long" {
+  expect ranking_of(2, [(1, 10), (2, 10), (3, 9)]).retained() == 3
+  expect ranking_of(2, [(1, 10), (2, 10), (3, 10)]).retained() == 2
+  expect ranking_of(2, [(3, 10), (2, 10), (1, 10)]).retained() == 2
+}
+
+type Small = Int where 0 <= it <= 5
+type Step = offer(Small, Small) | wait(Small)
+
+test "it retains exactly the hits that would place if no more came" (
+  places: Small,
+  steps: List<Step>,
+) {
+  var ranking = Ranking<Int>.new(places), alive = List<Hit<Int>>(), now = 0
+  for id, step in steps {
+    match step {
+      :offer(score, life) => {
+        hit = hit_of(id, score, now + 1 + life)
+        _ = ranking.offer(hit)
+        alive.push(hit)
+      }
+      :wait(seconds) => {
+        now += seconds
+        _ = ranking.expire(at(now))
+        alive.retain(hit => hit.expires > at(now))
+      }
+    }
+
+    alive.sort_by(hit => (-hit.score, -hit.item.value))
+    expect ranking.top() == alive.first_items(places)
+
+    var will_place = Set<ItemId>()
+    for later in now..=now + 6 {
+      left = alive.filter(hit => hit.expires > at(later))
+      for hit in left.first_items(places) { will_place.add(hit.id) }
+    }
+
+    expect ranking.candidates.map(each => each.hit) == alive.filter(hit => will_place.has(hit.id))
+    expect ranking.next_expiry() == ranking.candidates.map(each => each.hit.expires).min()
+  }
+}
