@@ -3,6 +3,7 @@
 // A hit is overtaken by each hit that outranks it and lives at least as long. Once that has
 // happened as many times as the list has places, it can never place, and is discarded. What's left
 // is known as the k-skyband.
+import ./changes { Changes }
 import ./hits { Hit }
 
 type Candidate<T: Owned> { hit: Hit<T>, times_overtaken: Size }
@@ -26,9 +27,21 @@ pub fn Ranking.next_expiry(self) -> Moment? {
   @candidates.first_items(@places).min_by(candidate => candidate.hit.expires)?.hit.expires
 }
 
-// Takes in a new hit, and discards those that can no longer place.
-pub fn Ranking.offer(edit self, take hit: Hit<T>) {
+// Takes in a new hit, and discards those that can no longer place. Returns none if the list stays
+// as it was.
+pub fn Ranking.offer(edit self, take hit: Hit<T>) -> Changes<T>? {
   position = @candidates.partition_point(candidate => candidate.hit.outranks(hit))
+  if position >= @places {
+    @insert(position, hit)
+    return none
+  }
+
+  before = @top()
+  @insert(position, hit)
+  Changes.between(before, @top())
+}
+
+fn Ranking.insert(edit self, position: Size, take hit: Hit<T>) {
   times_overtaken = @candidates[..position].count(better => better.hit.expires >= hit.expires)
   if times_overtaken >= @places { return }
 
@@ -43,6 +56,8 @@ pub fn Ranking.offer(edit self, take hit: Hit<T>) {
 
 // Drops the hits that have expired. No count changes, since a hit never expires before one that it
 // has overtaken.
-pub fn Ranking.expire(edit self, now: Moment) {
+pub fn Ranking.expire(edit self, now: Moment) -> Changes<T> {
+  before = @top()
   @candidates.retain(candidate => candidate.hit.expires > now)
+  Changes.between(before, @top())
 }

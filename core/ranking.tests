@@ -40,22 +40,24 @@ test "it retains exactly the hits that would place if no more came" (
   steps: List<Step>,
 ) {
   var ranking = Ranking<Int>.new(places), alive = List<Hit<Int>>(), now = 0
+  var replayed = List<Hit<Int>>()
   for id, step in steps {
     match step {
       :offer(score, life) => {
         hit = hit_of(id, score, now + 1 + life)
-        _ = ranking.offer(hit)
+        if ranking.offer(hit) is some(changes) { changes.replay(edit replayed) }
         alive.push(hit)
       }
       :wait(seconds) => {
         now += seconds
-        _ = ranking.expire(at(now))
+        ranking.expire(at(now)).replay(edit replayed)
         alive.retain(hit => hit.expires > at(now))
       }
     }
 
     alive.sort_by(hit => (-hit.score, -hit.item.value))
     expect ranking.top() == alive.first_items(places)
+    expect replayed == ranking.top()
 
     var will_place = Set<ItemId>()
     for later in now..=now + 6 {
