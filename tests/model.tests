@@ -1,0 +1,137 @@
+// Compares the package, as its users see it, with a model that's written from SPEC.md. The model
+// keeps every item forever, and ranks them all whenever it's asked.
+import bestrecent { Changes, Hit, Matcher, QueryId, Update, Weight }
+import random
+
+type Word = tide | storm | ferry
+type Small = Int where 0 <= it <= 6
+data Term { word: Word, weight: Weight }
+
+type Step = register(List<Term>, Small) | unregister(Small) | add(List<Term>, Small) | wait(Small)
+
+data Arrival { terms: List<Term>, expires: Int }
+data Query { id: QueryId, terms: List<Term>, places: Size, first_arrival: Size }
+data Model { now: Int = 0, arrivals: List<Arrival> = [], queries: List<Query> = [] }
+
+// Returns the number and score of each arrival that's in the query's list at that time.
+fn Model.list_at(self, query: Query, time: Int) -> List<(Int, i128)> {
+  var ranked = List<(Int, i128)>()
+  for number in query.first_arrival..@arrivals.size {
+    arrival = @arrivals[number]
+    var score: i128 = 0, is_match = false
+    for wanted in query.terms {
+      for found in arrival.terms {
+        if wanted.word != found.word { continue }
+        is_match = true
+        score += i128(wanted.weight) * i128(found.weight)
+      }
+    }
+
+    if is_match and time < arrival.expires { ranked.push((number, score)) }
+  }
+
+  ranked.sort_by(((number, score)) => (-score, -number))
+  copy ranked.first_items(query.places)
+}
+
+// Counts the arrivals that would be in the list, now or later, if no more came.
+fn Model.could_place(self, query: Query) -> Int {
+  var numbers = Set<Int>()
+  for time in @now..=@now + 6 {
+    for (number, _) in @list_at(query, time) { numbers.add(number) }
+  }
+
+  numbers.size
+}
+
+fn at(seconds: Int) -> Moment { Moment.from_seconds(seconds) }
+
+fn spelled(terms: [Term]) -> List<(Str, Weight)> {
+  terms.map(term => (term.word.name, term.weight))
+}
+
+fn take_step(edit matcher: Matcher<Int>, edit model: Model, step: Step) -> List<Update<Int>> {
+  match step {
+    :register(terms, places) => {
+      id = matcher.register(spelled(terms), places)
+      model.queries.push(Query { id, terms, places, first_arrival: model.arrivals.size })
+      []
+    }
+    :unregister(pick) => {
+      if pick < model.queries.size { expect matcher.unregister(model.queries.remove(pick).id) }
+      []
+    }
+    :add(terms, life) => {
+      model.arrivals.push(Arrival { terms, expires: model.now + life })
+      matcher.add(model.arrivals.size - 1, spelled(terms), at(model.now + life))
+    }
+    :wait(seconds) => {
+      model.now += seconds
+      matcher.advance(at(model.now))
+    }
+  }
+}
+
+// Follows the changes as a screen would, which keeps a position for each row and needs the moves.
+fn move_rows(edit rows: Map<Int, Int>, changes: Changes<Int>) {
+  for exit in changes.exits { expect rows.swap_remove(Int(exit.id)) == exit.from }
+  for move in changes.moves { expect rows.put(Int(move.id), move.to) == move.from }
+  for entry in changes.entries { expect rows.put(Int(entry.hit.id), entry.to) is none }
+}
+
+fn compare_with_model(steps: [Step]) {
+  var matcher = Matcher<Int>.new(at(0)), model = Model {}
+  var replayed = Map<QueryId, List<Hit<Int>>>(), screens = Map<QueryId, Map<Int, Int>>()
+  for step in steps {
+    var before = copy replayed
+    updates = take_step(edit matcher, edit model, step)
+    for update in updates {
+      update.changes.replay(edit replayed.get_or_insert(update.query, []))
+      move_rows(edit screens.get_or_insert(update.query, Map()), update.changes)
+    }
+
+    var changed = List<QueryId>(), expiries = List<Moment>()
+    for query in model.queries {
+      list = matcher.top(query.id) else panic("it's registered")
+      expect list.map(hit => (hit.item.value, hit.score)) == model.list_at(query, model.now)
+      expect matcher.retained(query.id) == model.could_place(query)
+      expect replayed.get_or_insert(query.id, []) == list
+
+      var rows = Map<Int, Int>()
+      for position, hit in list {
+        rows[hit.item.value] = position
+        expiries.push(at(model.arrivals[hit.item.value].expires))
+      }
+
+      expect screens.get_or_insert(query.id, Map()) == rows
+      if list != before.get_or_insert(query.id, []) { changed.push(query.id) }
+    }
+
+    expect updates.map(update => update.query) == changed
+    expect matcher.next_expiry() == expiries.min()
+  }
+}
+
+test "it agrees with the model on any steps" (steps: List<Step>) { compare_with_model(steps) }
+
+fn random_terms(edit rng: random.Rng) -> List<Term> {
+  List.filled_by(1 + rng.below(2), _ => Term {
+    word: Word.all[rng.below(3)],
+    weight: Weight(rng.below(5) - 1),
+  })
+}
+
+// Generated steps are few and their weights seldom tie, so their lists are seldom crowded.
+test "it agrees with the model on long runs with full lists and many ties" {
+  var rng = random.new(each(0..12)), steps = List<Step>()
+  for _ in 0..250 {
+    steps.push(match rng.below(40) {
+      0..=2 => :register(random_terms(edit rng), rng.below(7))
+      3 => :unregister(rng.below(7))
+      4..=7 => :wait(rng.below(3))
+      else => :add(random_terms(edit rng), rng.below(7))
+    })
+  }
+
+  compare_with_model(steps)
+}
