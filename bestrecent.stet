@@ -42,6 +42,9 @@ pub type Matcher<T: Owned> {
   queries_registered: Int = 0,
   items_added: Int = 0,
 }
+  claim every _, list in @rankings {
+    every hit in list.full { Int(hit.id) < @items_added }
+  }
 
 pub fn Matcher.new(now: Moment) -> Matcher<T> { Matcher { now } }
 
@@ -77,7 +80,12 @@ pub fn Matcher.add(
 
   shared_item = Frozen.of(item)
   var updates = List<Update<T>>()
-  for query, score in @index.scores(terms) {
+  scores = @index.scores(terms)
+  for query, score in scores {
+    invariant every other, list in @rankings {
+      every hit in list.full { hit.id < id or (hit.id == id and not _rest.has(other)) }
+    }
+
     edit list = @rankings[query]
     was_due = list.next_expiry()
     changed = list.offer(Hit { id, score, expires, item: shared_item }) else continue

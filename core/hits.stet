@@ -11,5 +11,18 @@ pub data Hit<T: Owned> { id: ItemId, score: Score, expires: Moment, item: Frozen
 
 // The higher score wins, and the later arrival wins a tie.
 pub fn Hit.outranks(self, other: Hit<T>) -> Bool {
+  claim result == is_better(self, other)
+
   @score > other.score or (@score == other.score and @id > other.id)
+}
+
+pub spec fn is_better<T: Owned>(hit: Hit<T>, other: Hit<T>) -> Bool {
+  if hit.score == other.score { hit.id > other.id } else { hit.score > other.score }
+}
+
+// Whether the hits are in order of rank, with none of them twice.
+pub spec fn is_ranked<T: Owned>(hits: [Hit<T>]) -> Bool {
+  every j in 0..hits.size {
+    every i in 0..j { is_better(hits[i], hits[j]) }
+  }
 }

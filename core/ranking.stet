@@ -4,17 +4,35 @@
 // happened as many times as the list has places, it can never place, and is discarded. What's left
 // is known as the k-skyband.
 import ./changes { Changes }
-import ./hits { Hit }
+import ./hits { Hit, is_better, is_ranked }
+
+part ranking_proofs
 
 type Candidate<T: Owned> { hit: Hit<T>, times_overtaken: Size }
 
-// The candidates are in order of rank, so the first of them are the list.
-pub type Ranking<T: Owned> { places: Size, candidates: List<Candidate<T>> }
+pub type Ranking<T: Owned> {
+  pub readonly places: Size,
 
-pub fn Ranking.new(places: Size) -> Ranking<T> { Ranking { places, candidates: [] } }
+  // These are in order of rank, so the first of them are the list.
+  candidates: List<Candidate<T>>,
+
+  // The full ranking of every unexpired hit that was offered, which only the claims keep.
+  pub readonly full: ProofOnly<List<Hit<T>>>,
+}
+  claim is_ranked(@full)
+  claim identical(@candidates, skyband([], @full, @places))
+
+pub fn Ranking.new(places: Size) -> Ranking<T> {
+  claim result.places == places and result.full.size == 0
+
+  Ranking { places, candidates: [], full: proof_only([]) }
+}
 
 // Returns the list, best first.
 pub fn Ranking.top(self) -> List<Hit<T>> {
+  claim identical(result, @full_top())
+
+  proof skyband_starts_with_top(@full, @places)
   @candidates.first_items(@places).map(candidate => candidate.hit)
 }
 
@@ -30,34 +48,72 @@ pub fn Ranking.next_expiry(self) -> Moment? {
 // Takes in a new hit, and discards those that can no longer place. Returns none if the list stays
 // as it was.
 pub fn Ranking.offer(edit self, take hit: Hit<T>) -> Changes<T>? {
-  position = @candidates.partition_point(candidate => candidate.hit.outranks(hit))
-  if position >= @places {
-    @insert(position, hit)
-    return none
-  }
+  proved require every earlier in @full { earlier.id < hit.id }
+  claim @places == old @places
+  claim identical(@full, with_hit(old @full, old hit))
 
-  before = @top()
-  @insert(position, hit)
-  Changes.between(before, @top())
+  position = @candidates.partition_point(candidate => candidate.hit.outranks(hit))
+  before = if position < @places { some(@top()) } else { none }
+
+  proof skyband_with_hit(@full, hit, @places, position)
+  @full = proof_only(with_hit(@full, hit))
+  insert(edit @candidates, position, hit, @places)
+  Changes.between(try before, @top())
 }
 
-fn Ranking.insert(edit self, position: Size, take hit: Hit<T>) {
-  times_overtaken = @candidates[..position].count(better => better.hit.expires >= hit.expires)
-  if times_overtaken >= @places { return }
+fn insert<T: Owned>(
+  edit candidates: List<Candidate<T>>,
+  position: Size,
+  take hit: Hit<T>,
+  places: Size,
+) {
+  require position <= candidates.size
+  claim identical(candidates, inserted(old candidates, position, old hit, places))
 
-  for edit worse in @candidates[position..] {
-    if worse.hit.expires <= hit.expires { worse.times_overtaken += 1 }
+  times_overtaken = candidates[..position].count(better => better.hit.expires >= hit.expires)
+  if times_overtaken >= places { return }
+
+  spec above = candidates[..position] + [Candidate { hit, times_overtaken }]
+  spec below = candidates[position..].map(candidate => challenged(candidate, hit.expires))
+  overtake(edit candidates[position..], hit.expires)
+  candidates.insert(position, Candidate { hit, times_overtaken })
+  prove identical(candidates, above + below)
+  proof filter_join(above, below, candidate => candidate.times_overtaken < places)
+  candidates.retain(candidate => candidate.times_overtaken < places)
+}
+
+fn overtake<T: Owned>(edit worse: [Candidate<T>], expires: Moment) {
+  claim identical(worse, (old worse).map(candidate => challenged(candidate, expires)))
+
+  for edit candidate in worse {
+    if candidate.hit.expires <= expires { candidate.times_overtaken += 1 }
   }
-
-  @candidates.insert(position, Candidate { hit, times_overtaken })
-  places = @places
-  @candidates.retain(candidate => candidate.times_overtaken < places)
 }
 
 // Drops the hits that have expired. No count changes, since a hit never expires before one that it
 // has overtaken.
 pub fn Ranking.expire(edit self, now: Moment) -> Changes<T> {
+  claim @places == old @places
+  claim identical(@full, unexpired(old @full, now))
+
   before = @top()
+  proof skyband_of_unexpired(@full, now, @places)
+  @full = proof_only(unexpired(@full, now))
   @candidates.retain(candidate => candidate.hit.expires > now)
   Changes.between(before, @top())
+}
+
+// The claims are written in terms of these definitions.
+
+// What the list should be.
+pub spec fn Ranking.full_top(self) -> [Hit<T>] { @full[..min(@places, @full.size)] }
+
+pub spec fn with_hit<T: Owned>(hits: [Hit<T>], hit: Hit<T>) -> [Hit<T>] {
+  hits.filter(other => is_better(other, hit))
+    + [hit]
+    + hits.filter(other => not is_better(other, hit))
+}
+
+pub spec fn unexpired<T: Owned>(hits: [Hit<T>], now: Moment) -> [Hit<T>] {
+  hits.filter(hit => hit.expires > now)
 }

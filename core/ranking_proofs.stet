@@ -1,0 +1,199 @@
+// Why a Ranking's candidates always agree with the full ranking that it doesn't keep.
+part of ranking
+
+// Counts the hits that live at least until `time`.
+spec fn lasting<T: Owned>(hits: [Hit<T>], time: Moment) -> Int {
+  hits.count(hit => hit.expires >= time)
+}
+
+// The candidates among `hits`, which come just below `above` in a full ranking.
+spec fn skyband<T: Owned>(above: [Hit<T>], hits: [Hit<T>], places: Size) -> [Candidate<T>] {
+  claim every candidate in result { candidate.times_overtaken < places }
+
+  if hits.size == 0 { return [] }
+  better = hits[..hits.size - 1]
+  hit = hits[hits.size - 1]
+  times_overtaken = lasting(above, hit.expires) + lasting(better, hit.expires)
+  if times_overtaken >= places { return skyband(above, better, places) }
+  skyband(above, better, places) + [Candidate { hit, times_overtaken }]
+}
+
+// The candidates that are left after a better hit arrives.
+spec fn overtaken<T: Owned>(
+  worse: [Candidate<T>],
+  expires: Moment,
+  places: Size,
+) -> [Candidate<T>] {
+  worse
+    .map(candidate => challenged(candidate, expires))
+    .filter(candidate => candidate.times_overtaken < places)
+}
+
+spec fn challenged<T: Owned>(candidate: Candidate<T>, expires: Moment) -> Candidate<T> {
+  if candidate.hit.expires > expires or candidate.times_overtaken >= 1 << 56 { return candidate }
+  Candidate { ..candidate, times_overtaken: candidate.times_overtaken + 1 }
+}
+
+spec fn inserted<T: Owned>(
+  candidates: [Candidate<T>],
+  position: Int,
+  hit: Hit<T>,
+  places: Size,
+) -> [Candidate<T>] {
+  require 0 <= position <= candidates.size
+
+  times_overtaken = candidates[..position].count(better => better.hit.expires >= hit.expires)
+  if times_overtaken >= places { return candidates }
+  candidates[..position].filter(candidate => candidate.times_overtaken < places)
+    + [Candidate { hit, times_overtaken }]
+    + overtaken(candidates[position..], hit.expires, places)
+}
+
+proof fn skyband_starts_with_top<T: Owned>(hits: [Hit<T>], places: Size) {
+  claim min(places, skyband([], hits, places).size) == min(places, hits.size)
+  claim every i in 0..min(places, hits.size) {
+    identical(skyband([], hits, places)[i].hit, hits[i])
+  }
+
+  if hits.size > 0 { skyband_starts_with_top(hits[..hits.size - 1], places) }
+}
+
+proof fn skyband_of_unexpired<T: Owned>(hits: [Hit<T>], now: Moment, places: Size) {
+  claim identical(
+    skyband([], unexpired(hits, now), places),
+    skyband([], hits, places).filter(candidate => candidate.hit.expires > now),
+  )
+
+  if hits.size > 0 {
+    better = hits[..hits.size - 1]
+    hit = hits[hits.size - 1]
+    skyband_of_unexpired(better, now, places)
+    if hit.expires > now {
+      prove identical(unexpired(hits, now), unexpired(better, now) + [hit])
+      prove lasting(unexpired(better, now), hit.expires) == lasting(better, hit.expires)
+    } else {
+      prove identical(unexpired(hits, now), unexpired(better, now))
+    }
+  }
+}
+
+proof fn skyband_of_join<T: Owned>(above: [Hit<T>], below: [Hit<T>], places: Size) {
+  claim identical(
+    skyband([], above + below, places),
+    skyband([], above, places) + skyband(above, below, places),
+  )
+
+  if below.size > 0 {
+    skyband_of_join(above, below[..below.size - 1], places)
+    prove identical((above + below)[..above.size + below.size - 1], above + below[..below.size - 1])
+  }
+}
+
+// Counting among the candidates is as good as counting among all the hits, up to `places`, since
+// each hit that was discarded had that many others above it that last as long.
+proof fn discards_are_not_missed<T: Owned>(hits: [Hit<T>], time: Moment, places: Size) {
+  claim min(places, skyband([], hits, places).count(better => better.hit.expires >= time))
+    == min(places, lasting(hits, time))
+
+  if hits.size > 0 {
+    better = hits[..hits.size - 1]
+    hit = hits[hits.size - 1]
+    discards_are_not_missed(better, time, places)
+    prove if hit.expires >= time { lasting(better, time) >= lasting(better, hit.expires) }
+  }
+}
+
+proof fn skyband_below_hit<T: Owned>(above: [Hit<T>], hit: Hit<T>, below: [Hit<T>], places: Size) {
+  claim identical(
+    skyband(above + [hit], below, places),
+    overtaken(skyband(above, below, places), hit.expires, places),
+  )
+
+  if below.size > 0 {
+    skyband_below_hit(above, hit, below[..below.size - 1], places)
+  }
+}
+
+// Whatever a hopeless hit overtakes was already hopeless.
+proof fn skyband_below_hopeless<T: Owned>(
+  above: [Hit<T>],
+  hit: Hit<T>,
+  below: [Hit<T>],
+  places: Size,
+) {
+  require lasting(above, hit.expires) >= places
+  claim identical(skyband(above + [hit], below, places), skyband(above, below, places))
+
+  if below.size > 0 {
+    skyband_below_hopeless(above, hit, below[..below.size - 1], places)
+    last = below[below.size - 1]
+    prove if last.expires <= hit.expires {
+      lasting(above, last.expires) >= lasting(above, hit.expires)
+    }
+  }
+}
+
+proof fn skyband_keeps_side<T: Owned>(
+  above: [Hit<T>],
+  hits: [Hit<T>],
+  hit: Hit<T>,
+  side: Bool,
+  places: Size,
+) {
+  require every other in hits { is_better(other, hit) == side }
+  claim every candidate in skyband(above, hits, places) { is_better(candidate.hit, hit) == side }
+
+  if hits.size > 0 {
+    skyband_keeps_side(above, hits[..hits.size - 1], hit, side, places)
+  }
+}
+
+proof fn ranked_splits<T: Owned>(hits: [Hit<T>], hit: Hit<T>) {
+  require is_ranked(hits)
+  claim identical(
+    hits,
+    hits.filter(other => is_better(other, hit)) + hits.filter(other => not is_better(other, hit)),
+  )
+
+  if hits.size > 0 {
+    better = hits[..hits.size - 1]
+    ranked_splits(better, hit)
+    if is_better(hits[hits.size - 1], hit) {
+      filter_all(hits, other => is_better(other, hit))
+      filter_none(hits, other => not is_better(other, hit))
+    }
+  }
+}
+
+proof fn skyband_with_hit<T: Owned>(hits: [Hit<T>], hit: Hit<T>, places: Size, position: Int) {
+  spec candidates = skyband([], hits, places)
+
+  require is_ranked(hits), every earlier in hits { earlier.id < hit.id }
+  require 0 <= position <= candidates.size
+  require position == 0 or is_better(candidates[position - 1].hit, hit)
+  require position == candidates.size or not is_better(candidates[position].hit, hit)
+
+  claim is_ranked(with_hit(hits, hit))
+  claim identical(
+    skyband([], with_hit(hits, hit), places),
+    inserted(candidates, position, hit, places),
+  )
+
+  above = hits.filter(other => is_better(other, hit))
+  below = hits.filter(other => not is_better(other, hit))
+  ranked_splits(hits, hit)
+  skyband_of_join(above, below, places)
+  skyband_keeps_side([], above, hit, true, places)
+  skyband_keeps_side(above, below, hit, false, places)
+  prove position == skyband([], above, places).size
+  prove identical(candidates[..position], skyband([], above, places))
+  prove identical(candidates[position..], skyband(above, below, places))
+  discards_are_not_missed(above, hit.expires, places)
+  skyband_of_join(above + [hit], below, places)
+  if lasting(above, hit.expires) >= places {
+    skyband_below_hopeless(above, hit, below, places)
+  } else {
+    skyband_below_hit(above, hit, below, places)
+    filter_all(candidates[..position], candidate => candidate.times_overtaken < places)
+  }
+}
