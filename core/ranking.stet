@@ -37,11 +37,26 @@ pub fn Ranking.top(self) -> List<Hit<T>> {
 }
 
 // Returns how many hits are retained, including those in the list.
-pub fn Ranking.retained(self) -> Size { @candidates.size }
+pub fn Ranking.retained(self) -> Size {
+  claim result == contenders(@full, @places).size
+
+  proof retains_just_the_contenders(self)
+  @candidates.size
+}
 
 // Returns the time at which a retained hit next expires.
 pub fn Ranking.next_expiry(self) -> Moment? {
-  // Only the list is searched. A candidate below it has outlived one of those, or it would be gone.
+  claim (result is none) == (@full_top().size == 0)
+  claim if result is some(time) {
+    any hit in @full_top() { hit.expires == time }
+  }
+
+  claim if result is some(time) {
+    every hit in @full_top() { hit.expires >= time }
+  }
+
+  // Only the list is searched. A candidate below it outlives one of those, or it would be gone.
+  proof skyband_starts_with_top(@full, @places)
   @candidates.first_items(@places).min_by(candidate => candidate.hit.expires)?.hit.expires
 }
 
@@ -103,6 +118,16 @@ pub fn Ranking.expire(edit self, now: Moment) -> Changes<T> {
   Changes.between(before, @top())
 }
 
+// A Ranking retains the hits that could place, and no others.
+pub proof fn retains_just_the_contenders<T: Owned>(ranking: Ranking<T>) {
+  claim identical(
+    ranking.candidates.map(each => each.hit),
+    contenders(ranking.full, ranking.places),
+  )
+
+  skyband_is_contenders(ranking.full, ranking.full.size, ranking.places)
+}
+
 // The claims are written in terms of these definitions.
 
 // What the list should be.
@@ -116,4 +141,14 @@ pub spec fn with_hit<T: Owned>(hits: [Hit<T>], hit: Hit<T>) -> [Hit<T>] {
 
 pub spec fn unexpired<T: Owned>(hits: [Hit<T>], now: Moment) -> [Hit<T>] {
   hits.filter(hit => hit.expires > now)
+}
+
+// The hits that would be in the list in the last moment of their lives, if no more came. Any other
+// has enough better ones above it for as long as it lives, and later arrivals only add to those.
+pub spec fn contenders<T: Owned>(hits: [Hit<T>], places: Size) -> [Hit<T>] {
+  hits.filter(hit => overtakers(hits, hit) < places)
+}
+
+pub spec fn overtakers<T: Owned>(hits: [Hit<T>], hit: Hit<T>) -> Int {
+  hits.count(other => is_better(other, hit) and other.expires >= hit.expires)
 }

@@ -197,3 +197,27 @@ proof fn skyband_with_hit<T: Owned>(hits: [Hit<T>], hit: Hit<T>, places: Size, p
     filter_all(candidates[..position], candidate => candidate.times_overtaken < places)
   }
 }
+
+proof fn overtakers_come_first<T: Owned>(hits: [Hit<T>], position: Int) {
+  require is_ranked(hits), 0 <= position < hits.size
+  claim overtakers(hits, hits[position]) == lasting(hits[..position], hits[position].expires)
+
+  hit = hits[position]
+  prove identical(hits, hits[..position] + hits[position..])
+  prove overtakers(hits[position..], hit) == 0
+  prove overtakers(hits[..position], hit) == lasting(hits[..position], hit.expires)
+}
+
+proof fn skyband_is_contenders<T: Owned>(hits: [Hit<T>], count: Int, places: Size) {
+  require is_ranked(hits), 0 <= count <= hits.size
+  claim identical(
+    skyband([], hits[..count], places).map(candidate => candidate.hit),
+    hits[..count].filter(hit => overtakers(hits, hit) < places),
+  )
+
+  if count > 0 {
+    skyband_is_contenders(hits, count - 1, places)
+    overtakers_come_first(hits, count - 1)
+    prove identical(hits[..count][..count - 1], hits[..count - 1])
+  }
+}
