@@ -1,6 +1,6 @@
 // How one list differs from what it was. Positions count from 0, `from` is a position in the old
 // list, and `to` is one in the new list.
-import ./hits { Hit, ItemId }
+import ./hits { Hit, ItemId, is_better, is_ranked }
 
 pub data Exit { id: ItemId, from: Size }
 pub data Move { id: ItemId, from: Size, to: Size }
@@ -11,8 +11,26 @@ pub data Changes<T: Owned> { exits: List<Exit>, moves: List<Move>, entries: List
 
 // Compares two lists that are both in order of rank, by merging them.
 pub fn Changes.between(before: [Hit<T>], after: [Hit<T>]) -> Changes<T> {
+  proved require is_ranked(before), is_ranked(after), are_consistent(before, after)
+  claim result.describe(before, after)
+
   var changes = Changes<T> { exits: [], moves: [], entries: [] }, from = 0, to = 0
+  spec var stayers = before[..0]
   while from < before.size or to < after.size {
+    invariant 0 <= from <= before.size and 0 <= to <= after.size
+    invariant identical(without_exits(before[..from], changes.exits), some(stayers))
+    invariant identical(with_entries(stayers, changes.entries), some(after[..to]))
+    invariant every i in 0..from {
+      every j in to..after.size { is_better(before[i], after[j]) }
+    }
+
+    invariant every j in 0..to {
+      every i in from..before.size { is_better(after[j], before[i]) }
+    }
+
+    invariant changes.are_real(before, after)
+    invariant changes.has_moves_up_to(from, before, after)
+
     if to == after.size or (from < before.size and before[from].outranks(after[to])) {
       changes.exits.push(Exit { id: before[from].id, from })
       from += 1
@@ -20,6 +38,9 @@ pub fn Changes.between(before: [Hit<T>], after: [Hit<T>]) -> Changes<T> {
       changes.entries.push(Entry { hit: after[to], to })
       to += 1
     } else {
+      proof exits_ignore_rest(before[..from], changes.exits, [before[from]])
+      proof entries_ignore_rest(stayers, changes.entries, [before[from]])
+      spec stayers = stayers + [before[from]]
       if from != to { changes.moves.push(Move { id: before[from].id, from, to }) }
       from += 1
       to += 1
@@ -32,6 +53,112 @@ pub fn Changes.between(before: [Hit<T>], after: [Hit<T>]) -> Changes<T> {
 // Turns a copy of the old list into the new one. The moves aren't needed for that, since they
 // follow from the removals and insertions.
 pub fn Changes.replay(self, edit list: List<Hit<T>>) {
-  for exit in reverse @exits { _ = list.remove(exit.from) }
-  for entry in @entries { list.insert(entry.to, entry.hit) }
+  claim @turns(old list, list)
+
+  for at, exit in reverse @exits {
+    invariant identical(without_exits(list, @exits[..at]), without_exits(old list, @exits))
+
+    _ = list.remove(exit.from)
+  }
+
+  spec stayers = list
+  for at, entry in @entries {
+    invariant identical(with_entries(stayers, @entries[..at]), some(list[..]))
+
+    list.insert(entry.to, entry.hit)
+  }
+}
+
+// The claims are written in terms of these definitions.
+
+// Whether these are exactly the changes from one list to the other.
+pub spec fn Changes.describe(self, before: [Hit<T>], after: [Hit<T>]) -> Bool {
+  @turns(before, after)
+    and @are_real(before, after)
+    and @has_moves_up_to(before.size, before, after)
+}
+
+// Whether replaying the changes on one list gives the other, with every position in range.
+pub spec fn Changes.turns(self, before: [Hit<T>], after: [Hit<T>]) -> Bool {
+  without_exits(before, @exits) is some(stayers)
+    and identical(with_entries(stayers, @entries), some(after))
+}
+
+// Whether each hit that's said to have left, moved or entered did so, at the positions given.
+pub spec fn Changes.are_real(self, before: [Hit<T>], after: [Hit<T>]) -> Bool {
+  (every exit in @exits {
+    exit.from < before.size
+      and before[exit.from].id == exit.id
+      and not includes(after, before[exit.from])
+  })
+    and (every move in @moves {
+      move.from < before.size
+        and move.to < after.size
+        and move.from != move.to
+        and before[move.from].id == move.id
+        and identical(before[move.from], after[move.to])
+    })
+    and (every entry in @entries {
+      entry.to < after.size
+        and identical(after[entry.to], entry.hit)
+        and not includes(before, entry.hit)
+    })
+}
+
+// Whether each of the first `count` old hits that has a new position is among the moves.
+pub spec fn Changes.has_moves_up_to(self, count: Int, before: [Hit<T>], after: [Hit<T>]) -> Bool {
+  every from in 0..min(count, before.size) {
+    every to in 0..after.size {
+      if from != to and identical(before[from], after[to]) {
+        any move in @moves { move.from == from and move.to == to }
+      }
+    }
+  }
+}
+
+// Whether two hits with the same rank are always the same hit.
+pub spec fn are_consistent<T: Owned>(before: [Hit<T>], after: [Hit<T>]) -> Bool {
+  every a in before {
+    every b in after { is_better(a, b) or is_better(b, a) or identical(a, b) }
+  }
+}
+
+spec fn includes<T: Owned>(list: [Hit<T>], hit: Hit<T>) -> Bool {
+  any other in list { identical(other, hit) }
+}
+
+spec fn without_exits<T: Owned>(list: [Hit<T>], exits: [Exit]) -> [Hit<T>]? {
+  decreases exits.size
+
+  exit = exits.last() else return list
+  if exit.from >= list.size { return none }
+  without_exits(list[..exit.from] + list[exit.from + 1..], exits[..exits.size - 1])
+}
+
+spec fn with_entries<T: Owned>(list: [Hit<T>], entries: [Entry<T>]) -> [Hit<T>]? {
+  entry = entries.last() else return list
+  so_far = try with_entries(list, entries[..entries.size - 1])
+  if entry.to > so_far.size { return none }
+  so_far[..entry.to] + [entry.hit] + so_far[entry.to..]
+}
+
+proof fn exits_ignore_rest<T: Owned>(list: [Hit<T>], exits: [Exit], rest: [Hit<T>]) {
+  decreases exits.size
+  claim if without_exits(list, exits) is some(left) {
+    identical(without_exits(list + rest, exits), some(left + rest))
+  }
+
+  if exits.last() is some(exit) and exit.from < list.size {
+    shorter = list[..exit.from] + list[exit.from + 1..]
+    exits_ignore_rest(shorter, exits[..exits.size - 1], rest)
+    prove identical((list + rest)[..exit.from] + (list + rest)[exit.from + 1..], shorter + rest)
+  }
+}
+
+proof fn entries_ignore_rest<T: Owned>(list: [Hit<T>], entries: [Entry<T>], rest: [Hit<T>]) {
+  claim if with_entries(list, entries) is some(all) {
+    identical(with_entries(list + rest, entries), some(all + rest))
+  }
+
+  if entries.size > 0 { entries_ignore_rest(list, entries[..entries.size - 1], rest) }
 }

@@ -66,13 +66,20 @@ pub fn Ranking.offer(edit self, take hit: Hit<T>) -> Changes<T>? {
   proved require every earlier in @full { earlier.id < hit.id }
   claim @places == old @places
   claim identical(@full, with_hit(old @full, old hit))
+  claim if result is some(changes) {
+    changes.describe((old self).full_top(), @full_top())
+  } else {
+    identical(@full_top(), (old self).full_top())
+  }
 
   position = @candidates.partition_point(candidate => candidate.hit.outranks(hit))
   before = if position < @places { some(@top()) } else { none }
 
   proof skyband_with_hit(@full, hit, @places, position)
+  proof skyband_starts_with_top(@full, @places)
   @full = proof_only(with_hit(@full, hit))
   insert(edit @candidates, position, hit, @places)
+  proof skyband_starts_with_top(@full, @places)
   Changes.between(try before, @top())
 }
 
@@ -84,6 +91,9 @@ fn insert<T: Owned>(
 ) {
   require position <= candidates.size
   claim identical(candidates, inserted(old candidates, position, old hit, places))
+  claim if every candidate in old candidates { candidate.times_overtaken < places } {
+    candidates.size >= position and identical(candidates[..position], (old candidates)[..position])
+  }
 
   times_overtaken = candidates[..position].count(better => better.hit.expires >= hit.expires)
   if times_overtaken >= places { return }
@@ -93,6 +103,10 @@ fn insert<T: Owned>(
   overtake(edit candidates[position..], hit.expires)
   candidates.insert(position, Candidate { hit, times_overtaken })
   prove identical(candidates, above + below)
+  proof if every candidate in above { candidate.times_overtaken < places } {
+    filter_all(above, candidate => candidate.times_overtaken < places)
+  }
+
   proof filter_join(above, below, candidate => candidate.times_overtaken < places)
   candidates.retain(candidate => candidate.times_overtaken < places)
 }
@@ -110,6 +124,7 @@ fn overtake<T: Owned>(edit worse: [Candidate<T>], expires: Moment) {
 pub fn Ranking.expire(edit self, now: Moment) -> Changes<T> {
   claim @places == old @places
   claim identical(@full, unexpired(old @full, now))
+  claim result.describe((old self).full_top(), @full_top())
 
   before = @top()
   proof skyband_of_unexpired(@full, now, @places)
