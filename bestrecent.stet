@@ -5,10 +5,10 @@
 
 pub module
 
-import sorted { SortedSet }
 import ./core/changes
 import ./core/hits
 import ./core/ranking { Ranking }
+import ./core/schedule { Schedule }
 import ./core/term_index { TermIndex }
 
 pub type QueryId = term_index.QueryId
@@ -36,15 +36,16 @@ pub type Matcher<T: Owned> {
   pub readonly now: Moment,
   index: TermIndex = TermIndex.new(),
   rankings: Map<QueryId, Ranking<T>> = Map(),
-
-  // Each list that isn't empty is here once, with its next expiry.
-  expiries: SortedSet<(Moment, QueryId)> = SortedSet.new(),
+  expiries: Schedule = Schedule.new(),
   queries_registered: Int = 0,
   items_added: Int = 0,
 }
   claim every _, list in @rankings {
     every hit in list.full { Int(hit.id) < @items_added }
   }
+  claim every query, _ in @rankings { Int(query) < @queries_registered }
+  claim is_in_step(@expiries, @rankings)
+  claim every _, list in @rankings { list.is_current(@now) }
 
 pub fn Matcher.new(now: Moment) -> Matcher<T> { Matcher { now } }
 
@@ -62,7 +63,7 @@ pub fn Matcher.register(edit self, terms: [(Str, Weight)], places: Size) -> Quer
 pub fn Matcher.unregister(edit self, query: QueryId) -> Bool {
   removed = @rankings.swap_remove(query) else return false
   @index.remove(query)
-  reschedule(edit @expiries, query, from: removed.next_expiry(), to: none)
+  @expiries.move(query, from: removed.next_expiry(), to: none)
   true
 }
 
@@ -86,10 +87,13 @@ pub fn Matcher.add(
       every hit in list.full { hit.id < id or (hit.id == id and not _rest.has(other)) }
     }
 
+    invariant is_in_step(@expiries, @rankings)
+    invariant every _, list in @rankings { list.is_current(@now) }
+
     edit list = @rankings[query]
     was_due = list.next_expiry()
     changed = list.offer(Hit { id, score, expires, item: shared_item }) else continue
-    reschedule(edit @expiries, query, from: was_due, to: list.next_expiry())
+    @expiries.move(query, from: was_due, to: list.next_expiry())
     updates.push(Update { query, changes: changed })
   }
 
@@ -105,9 +109,11 @@ pub fn Matcher.advance(edit self, now: Moment) -> List<Update<T>> fails ClockWen
 
   var updates = List<Update<T>>()
   while @expiries.first() is some((due, query)) and due <= now {
+    invariant is_in_step(@expiries, @rankings)
+
     edit list = @rankings[query]
     updates.push(Update { query, changes: list.expire(now) })
-    reschedule(edit @expiries, query, from: due, to: list.next_expiry())
+    @expiries.move(query, from: due, to: list.next_expiry())
   }
 
   updates.sort_by(update => update.query)
@@ -124,13 +130,11 @@ pub fn Matcher.retained(self, query: QueryId) -> Size? { (try @rankings.get(quer
 // Returns the earliest time at which `advance` would change a list, or none if they're all empty.
 pub fn Matcher.next_expiry(self) -> Moment? { (try @expiries.first()).0 }
 
-fn reschedule(
-  edit expiries: SortedSet<(Moment, QueryId)>,
-  query: QueryId,
-  from: Moment?,
-  to: Moment?,
-) {
-  if from == to { return }
-  if from is some(due) { _ = expiries.remove((due, query)) }
-  if to is some(due) { _ = expiries.add((due, query)) }
+// Whether the schedule has each list's next expiry, and nothing else.
+spec fn is_in_step<T: Owned>(expiries: Schedule, rankings: Map<QueryId, Ranking<T>>) -> Bool {
+  every query: QueryId {
+    every time: Moment {
+      expiries.has(time, query) == (rankings.get(query) is some(list) and list.due() == time)
+    }
+  }
 }

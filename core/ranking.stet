@@ -46,14 +46,7 @@ pub fn Ranking.retained(self) -> Size {
 
 // Returns the time at which a retained hit next expires.
 pub fn Ranking.next_expiry(self) -> Moment? {
-  claim (result is none) == (@full_top().size == 0)
-  claim if result is some(time) {
-    any hit in @full_top() { hit.expires == time }
-  }
-
-  claim if result is some(time) {
-    every hit in @full_top() { hit.expires >= time }
-  }
+  claim result == @due()
 
   // Only the list is searched. A candidate below it outlives one of those, or it would be gone.
   proof skyband_starts_with_top(@full, @places)
@@ -66,6 +59,10 @@ pub fn Ranking.offer(edit self, take hit: Hit<T>) -> Changes<T>? {
   proved require every earlier in @full { earlier.id < hit.id }
   claim @places == old @places
   claim identical(@full, with_hit(old @full, old hit))
+  claim every now: Moment {
+    if (old self).is_current(now) and (old hit).expires > now { @is_current(now) }
+  }
+
   claim if result is some(changes) {
     changes.describe((old self).full_top(), @full_top())
   } else {
@@ -124,6 +121,7 @@ fn overtake<T: Owned>(edit worse: [Candidate<T>], expires: Moment) {
 pub fn Ranking.expire(edit self, now: Moment) -> Changes<T> {
   claim @places == old @places
   claim identical(@full, unexpired(old @full, now))
+  claim @is_current(now)
   claim result.describe((old self).full_top(), @full_top())
 
   before = @top()
@@ -144,6 +142,28 @@ pub proof fn retains_just_the_contenders<T: Owned>(ranking: Ranking<T>) {
 }
 
 // The claims are written in terms of these definitions.
+
+// When the first hit in the list expires.
+pub spec fn Ranking.due(self) -> Moment? { earliest_expiry(@full_top()) }
+
+pub spec fn Ranking.is_current(self, now: Moment) -> Bool {
+  if @due() is some(time) { time > now }
+}
+
+spec fn earliest_expiry<T: Owned>(hits: [Hit<T>]) -> Moment? {
+  claim (result is none) == (hits.size == 0)
+  claim if result is some(time) {
+    any hit in hits { hit.expires == time }
+  }
+
+  claim if result is some(time) {
+    every hit in hits { hit.expires >= time }
+  }
+
+  last = try hits.last()
+  earlier = earliest_expiry(hits[..hits.size - 1]) else return last.expires
+  if earlier < last.expires { earlier } else { last.expires }
+}
 
 // What the list should be.
 pub spec fn Ranking.full_top(self) -> [Hit<T>] { @full[..min(@places, @full.size)] }
