@@ -6,8 +6,8 @@
 pub module
 
 import ./core/changes
-import ./core/hits
-import ./core/ranking { Ranking }
+import ./core/hits { is_ranked }
+import ./core/ranking { Ranking, contenders, unexpired, with_hit }
 import ./core/schedule { Schedule }
 import ./core/term_index { TermIndex }
 
@@ -47,11 +47,19 @@ pub type Matcher<T: Owned> {
   claim is_in_step(@expiries, @rankings)
   claim every _, list in @rankings { list.is_current(@now) }
 
-pub fn Matcher.new(now: Moment) -> Matcher<T> { Matcher { now } }
+pub fn Matcher.new(now: Moment) -> Matcher<T> {
+  claim result.now == now and every query: QueryId { not result.has(query) }
+
+  Matcher { now }
+}
 
 // Starts an empty list of at most `places` hits, which only later arrivals can enter. The id is
 // never used again by this matcher.
 pub fn Matcher.register(edit self, terms: [(Str, Weight)], places: Size) -> QueryId {
+  claim not (old self).has(result) and @has(result)
+  claim @places(result) == places and @full_ranking(result).size == 0
+  claim @differs_only_in(result, old self)
+
   query = QueryId(@queries_registered)
   @queries_registered += 1
   @index.add(query, terms)
@@ -61,6 +69,9 @@ pub fn Matcher.register(edit self, terms: [(Str, Weight)], places: Size) -> Quer
 
 // Forgets a query and its list. Returns false if it wasn't registered.
 pub fn Matcher.unregister(edit self, query: QueryId) -> Bool {
+  claim result == (old self).has(query) and not @has(query)
+  claim @differs_only_in(query, old self)
+
   removed = @rankings.swap_remove(query) else return false
   @index.remove(query)
   @expiries.move(query, from: removed.next_expiry(), to: none)
@@ -75,6 +86,13 @@ pub fn Matcher.add(
   terms: [(Str, Weight)],
   expires: Moment,
 ) -> List<Update<T>> {
+  claim @now == old @now and @has_queries_of(old self)
+  claim every shared: Frozen<T> {
+    if identical(shared.value, old item) {
+      @has_taken_in(shared, (old @index).scores(terms), expires, old self)
+    }
+  }
+
   id = ItemId(@items_added)
   @items_added += 1
   if expires <= @now { return [] }
@@ -89,6 +107,19 @@ pub fn Matcher.add(
 
     invariant is_in_step(@expiries, @rankings)
     invariant every _, list in @rankings { list.is_current(@now) }
+    invariant every other: QueryId { @rankings.has(other) == (old @rankings).has(other) }
+    invariant every other, list in @rankings {
+      if scores.has(other) and not _rest.has(other) {
+        list.has_gained((old @rankings)[other], Hit {
+          id,
+          score: scores[other],
+          expires,
+          item: shared_item,
+        })
+      } else {
+        identical(list, (old @rankings)[other])
+      }
+    }
 
     edit list = @rankings[query]
     was_due = list.next_expiry()
@@ -104,12 +135,25 @@ pub fn Matcher.add(
 // Moves the clock forward, and drops the items that expire at or before `now`. Returns one update
 // for each list that changed, in order of registration, however many of its hits expired.
 pub fn Matcher.advance(edit self, now: Moment) -> List<Update<T>> fails ClockWentBack {
+  claim fails == (now < old @now)
+  claim if fails { identical(self, old self) }
+  claim if succeeds { @now == now and @has_queries_of(old self) }
+  claim if succeeds {
+    every query: QueryId {
+      identical(@full_ranking(query), unexpired((old self).full_ranking(query), now))
+    }
+  }
+
   if now < @now { fail ClockWentBack { now: @now, asked: now } }
   @now = now
 
   var updates = List<Update<T>>()
   while @expiries.first() is some((due, query)) and due <= now {
     invariant is_in_step(@expiries, @rankings)
+    invariant every other: QueryId { @rankings.has(other) == (old @rankings).has(other) }
+    invariant every other, list in @rankings {
+      identical(list, (old @rankings)[other]) or list.has_expired((old @rankings)[other], now)
+    }
 
     edit list = @rankings[query]
     updates.push(Update { query, changes: list.expire(now) })
@@ -121,14 +165,77 @@ pub fn Matcher.advance(edit self, now: Moment) -> List<Update<T>> fails ClockWen
 }
 
 // Returns a query's list, best first, or none if it isn't registered.
-pub fn Matcher.top(self, query: QueryId) -> List<Hit<T>>? { (try @rankings.get(query)).top() }
+pub fn Matcher.top(self, query: QueryId) -> List<Hit<T>>? {
+  claim (result is not none) == @has(query)
+  claim is_ranked(@full_ranking(query))
+  claim if result is some(list) {
+    identical(list, @full_ranking(query)[..min(@places(query), @full_ranking(query).size)])
+  }
+
+  list = try @rankings.get(query)
+  proof ranking.stale_hits_do_not_matter(list, @now)
+  list.top()
+}
 
 // Returns how many items a query retains, in its list or waiting below it, or none if it isn't
 // registered.
-pub fn Matcher.retained(self, query: QueryId) -> Size? { (try @rankings.get(query)).retained() }
+pub fn Matcher.retained(self, query: QueryId) -> Size? {
+  claim (result is not none) == @has(query)
+  claim if result is some(count) {
+    count == contenders(@full_ranking(query), @places(query)).size
+  }
+
+  list = try @rankings.get(query)
+  proof ranking.stale_hits_do_not_matter(list, @now)
+  list.retained()
+}
 
 // Returns the earliest time at which `advance` would change a list, or none if they're all empty.
 pub fn Matcher.next_expiry(self) -> Moment? { (try @expiries.first()).0 }
+
+// The claims are written in terms of these definitions.
+
+pub spec fn Matcher.has(self, query: QueryId) -> Bool { @rankings.has(query) }
+
+pub spec fn Matcher.places(self, query: QueryId) -> Size { @rankings.get(query)?.places else 0 }
+
+// Every unexpired hit since the query was registered, best first, whether or not it was retained.
+pub spec fn Matcher.full_ranking(self, query: QueryId) -> [Hit<T>] {
+  if @rankings.get(query) is some(list) { unexpired(list.full, @now) } else { [] }
+}
+
+// Whether an arrival joined the full ranking of each query that it was scored for, and no other.
+pub spec fn Matcher.has_taken_in(
+  self,
+  item: Frozen<T>,
+  scores: Map<QueryId, Score>,
+  expires: Moment,
+  earlier: Matcher<T>,
+) -> Bool {
+  id = ItemId(earlier.items_added)
+  every query: QueryId {
+    if @has(query) and expires > @now and scores.get(query) is some(score) {
+      identical(
+        @full_ranking(query),
+        with_hit(earlier.full_ranking(query), Hit { id, score, expires, item }),
+      )
+    } else {
+      identical(@full_ranking(query), earlier.full_ranking(query))
+    }
+  }
+}
+
+pub spec fn Matcher.has_queries_of(self, earlier: Matcher<T>) -> Bool {
+  every query: QueryId {
+    @has(query) == earlier.has(query) and @places(query) == earlier.places(query)
+  }
+}
+
+pub spec fn Matcher.differs_only_in(self, query: QueryId, earlier: Matcher<T>) -> Bool {
+  @now == earlier.now and every other: QueryId {
+    other == query or identical(@rankings.get(other), earlier.rankings.get(other))
+  }
+}
 
 // Whether the schedule has each list's next expiry, and nothing else.
 spec fn is_in_step<T: Owned>(expiries: Schedule, rankings: Map<QueryId, Ranking<T>>) -> Bool {

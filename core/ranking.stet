@@ -57,8 +57,7 @@ pub fn Ranking.next_expiry(self) -> Moment? {
 // as it was.
 pub fn Ranking.offer(edit self, take hit: Hit<T>) -> Changes<T>? {
   proved require every earlier in @full { earlier.id < hit.id }
-  claim @places == old @places
-  claim identical(@full, with_hit(old @full, old hit))
+  claim @has_gained(old self, old hit)
   claim every now: Moment {
     if (old self).is_current(now) and (old hit).expires > now { @is_current(now) }
   }
@@ -119,9 +118,7 @@ fn overtake<T: Owned>(edit worse: [Candidate<T>], expires: Moment) {
 // Drops the hits that have expired. No count changes, since a hit never expires before one that it
 // has overtaken.
 pub fn Ranking.expire(edit self, now: Moment) -> Changes<T> {
-  claim @places == old @places
-  claim identical(@full, unexpired(old @full, now))
-  claim @is_current(now)
+  claim @has_expired(old self, now)
   claim result.describe((old self).full_top(), @full_top())
 
   before = @top()
@@ -142,6 +139,14 @@ pub proof fn retains_just_the_contenders<T: Owned>(ranking: Ranking<T>) {
 }
 
 // The claims are written in terms of these definitions.
+
+pub spec fn Ranking.has_gained(self, earlier: Ranking<T>, hit: Hit<T>) -> Bool {
+  @places == earlier.places and identical(@full, with_hit(earlier.full, hit))
+}
+
+pub spec fn Ranking.has_expired(self, earlier: Ranking<T>, now: Moment) -> Bool {
+  @places == earlier.places and identical(@full, unexpired(earlier.full, now)) and @is_current(now)
+}
 
 // When the first hit in the list expires.
 pub spec fn Ranking.due(self) -> Moment? { earliest_expiry(@full_top()) }

@@ -221,3 +221,70 @@ proof fn skyband_is_contenders<T: Owned>(hits: [Hit<T>], count: Int, places: Siz
     prove identical(hits[..count][..count - 1], hits[..count - 1])
   }
 }
+
+proof fn skyband_outlives_top<T: Owned>(hits: [Hit<T>], now: Moment, places: Size) {
+  require every i in 0..min(places, hits.size) { hits[i].expires > now }
+  claim every candidate in skyband([], hits, places) { candidate.hit.expires > now }
+
+  if hits.size > 0 {
+    better = hits[..hits.size - 1]
+    hit = hits[hits.size - 1]
+    skyband_outlives_top(better, now, places)
+    if hit.expires <= now {
+      prove identical(better, better[..places] + better[places..])
+      prove lasting(better[..places], hit.expires) == places
+    }
+  }
+}
+
+proof fn expiry_keeps_sides<T: Owned>(hits: [Hit<T>], hit: Hit<T>, now: Moment) {
+  claim identical(
+    unexpired(hits.filter(other => is_better(other, hit)), now),
+    unexpired(hits, now).filter(other => is_better(other, hit)),
+  )
+  claim identical(
+    unexpired(hits.filter(other => not is_better(other, hit)), now),
+    unexpired(hits, now).filter(other => not is_better(other, hit)),
+  )
+
+  if hits.size > 0 { expiry_keeps_sides(hits[..hits.size - 1], hit, now) }
+}
+
+// There's no need to call `expire` until a hit in the list is due, since any other that has expired
+// by then was already discarded.
+pub proof fn stale_hits_do_not_matter<T: Owned>(ranking: Ranking<T>, now: Moment) {
+  spec alive = unexpired(ranking.full, now)
+
+  require ranking.is_current(now)
+
+  claim is_ranked(alive)
+  claim identical(alive[..min(ranking.places, alive.size)], ranking.full_top())
+  claim identical(contenders(alive, ranking.places), contenders(ranking.full, ranking.places))
+
+  skyband_outlives_top(ranking.full, now, ranking.places)
+  skyband_of_unexpired(ranking.full, now, ranking.places)
+  filter_all(ranking.candidates, candidate => candidate.hit.expires > now)
+  skyband_starts_with_top(ranking.full, ranking.places)
+  skyband_starts_with_top(alive, ranking.places)
+  skyband_is_contenders(ranking.full, ranking.full.size, ranking.places)
+  skyband_is_contenders(alive, alive.size, ranking.places)
+}
+
+// A hit's place among the unexpired ones doesn't depend on when the others were dropped.
+pub proof fn expiry_keeps_new_hit<T: Owned>(hits: [Hit<T>], hit: Hit<T>, now: Moment) {
+  about unexpired(with_hit(hits, hit), now)
+
+  require hit.expires > now
+
+  claim identical(unexpired(with_hit(hits, hit), now), with_hit(unexpired(hits, now), hit))
+
+  expiry_keeps_sides(hits, hit, now)
+}
+
+pub proof fn later_expiry_covers_earlier<T: Owned>(hits: [Hit<T>], earlier: Moment, now: Moment) {
+  about unexpired(unexpired(hits, earlier), now)
+
+  require earlier <= now
+
+  claim identical(unexpired(unexpired(hits, earlier), now), unexpired(hits, now))
+}
