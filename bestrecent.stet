@@ -87,6 +87,7 @@ pub fn Matcher.add(
   expires: Moment,
 ) -> List<Update<T>> {
   claim @now == old @now and @has_queries_of(old self)
+  claim are_reported(result, old @rankings, @rankings)
   claim every shared: Frozen<T> {
     if identical(shared.value, old item) {
       @has_taken_in(shared, (old @index).scores(terms), expires, old self)
@@ -105,6 +106,8 @@ pub fn Matcher.add(
       every hit in list.full { hit.id < id or (hit.id == id and not _rest.has(other)) }
     }
 
+    invariant are_reported(updates, old @rankings, @rankings)
+    invariant every update in updates { not _rest.has(update.query) }
     invariant is_in_step(@expiries, @rankings)
     invariant every _, list in @rankings { list.is_current(@now) }
     invariant every other: QueryId { @rankings.has(other) == (old @rankings).has(other) }
@@ -138,6 +141,7 @@ pub fn Matcher.advance(edit self, now: Moment) -> List<Update<T>> fails ClockWen
   claim fails == (now < old @now)
   claim if fails { identical(self, old self) }
   claim if succeeds { @now == now and @has_queries_of(old self) }
+  claim if succeeds { are_reported(result, old @rankings, @rankings) }
   claim if succeeds {
     every query: QueryId {
       identical(@full_ranking(query), unexpired((old self).full_ranking(query), now))
@@ -149,15 +153,27 @@ pub fn Matcher.advance(edit self, now: Moment) -> List<Update<T>> fails ClockWen
 
   var updates = List<Update<T>>()
   while @expiries.first() is some((due, query)) and due <= now {
+    invariant are_reported(updates, old @rankings, @rankings)
+    invariant every update in updates {
+      @rankings.get(update.query) is some(list) and list.is_current(now)
+    }
+
+    invariant every other, list in @rankings {
+      identical(list, (old @rankings)[other]) or list.is_current(now)
+    }
+
     invariant is_in_step(@expiries, @rankings)
     invariant every other: QueryId { @rankings.has(other) == (old @rankings).has(other) }
     invariant every other, list in @rankings {
       identical(list, (old @rankings)[other]) or list.has_expired((old @rankings)[other], now)
     }
 
+    spec earlier = @rankings
     edit list = @rankings[query]
-    updates.push(Update { query, changes: list.expire(now) })
+    update = Update { query, changes: list.expire(now) }
     @expiries.move(query, from: due, to: list.next_expiry())
+    proof one_more_is_reported(updates, update, old @rankings, earlier, @rankings)
+    updates.push(update)
   }
 
   updates.sort_by(update => update.query)
@@ -237,6 +253,24 @@ pub spec fn Matcher.differs_only_in(self, query: QueryId, earlier: Matcher<T>) -
   }
 }
 
+// Whether each list that changed has one update, which has exactly its changes.
+spec fn are_reported<T: Owned>(
+  updates: [Update<T>],
+  before: Map<QueryId, Ranking<T>>,
+  after: Map<QueryId, Ranking<T>>,
+) -> Bool {
+  (every update in updates {
+    before.has(update.query)
+      and after.has(update.query)
+      and update.changes.describe(before[update.query].full_top(), after[update.query].full_top())
+  })
+    and (every query, list in after {
+      (before.has(query) and identical(list.full_top(), before[query].full_top()))
+        or any update in updates { update.query == query }
+    })
+    and (every query: QueryId { updates.count(update => update.query == query) <= 1 })
+}
+
 // Whether the schedule has each list's next expiry, and nothing else.
 spec fn is_in_step<T: Owned>(expiries: Schedule, rankings: Map<QueryId, Ranking<T>>) -> Bool {
   every query: QueryId {
@@ -244,4 +278,22 @@ spec fn is_in_step<T: Owned>(expiries: Schedule, rankings: Map<QueryId, Ranking<
       expiries.has(time, query) == (rankings.get(query) is some(list) and list.due() == time)
     }
   }
+}
+
+proof fn one_more_is_reported<T: Owned>(
+  updates: [Update<T>],
+  update: Update<T>,
+  before: Map<QueryId, Ranking<T>>,
+  earlier: Map<QueryId, Ranking<T>>,
+  after: Map<QueryId, Ranking<T>>,
+) {
+  require are_reported(updates, before, earlier),
+    every other in updates { other.query != update.query }
+  require before.has(update.query), after.has(update.query)
+  require update.changes.describe(before[update.query].full_top(), after[update.query].full_top())
+  require every other: QueryId {
+    other == update.query or identical(after.get(other), earlier.get(other))
+  }
+
+  claim are_reported(updates + [update], before, after)
 }
