@@ -158,15 +158,12 @@ pub fn Matcher.advance(edit self, now: Moment) -> List<Update<T>> fails ClockWen
       @rankings.get(update.query) is some(list) and list.is_current(now)
     }
 
-    invariant every other, list in @rankings {
-      identical(list, (old @rankings)[other]) or list.is_current(now)
-    }
-
-    invariant is_in_step(@expiries, @rankings)
-    invariant every other: QueryId { @rankings.has(other) == (old @rankings).has(other) }
+    // A list is either untouched or finished, so none is reported twice.
     invariant every other, list in @rankings {
       identical(list, (old @rankings)[other]) or list.has_expired((old @rankings)[other], now)
     }
+
+    invariant is_in_step(@expiries, @rankings)
 
     spec earlier = @rankings
     edit list = @rankings[query]

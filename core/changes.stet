@@ -17,7 +17,6 @@ pub fn Changes.between(before: [Hit<T>], after: [Hit<T>]) -> Changes<T> {
   var changes = Changes<T> { exits: [], moves: [], entries: [] }, from = 0, to = 0
   spec var stayers = before[..0]
   while from < before.size or to < after.size {
-    invariant 0 <= from <= before.size and 0 <= to <= after.size
     invariant identical(without_exits(before[..from], changes.exits), some(stayers))
     invariant identical(with_entries(stayers, changes.entries), some(after[..to]))
     invariant every i in 0..from {
@@ -27,9 +26,6 @@ pub fn Changes.between(before: [Hit<T>], after: [Hit<T>]) -> Changes<T> {
     invariant every j in 0..to {
       every i in from..before.size { is_better(after[j], before[i]) }
     }
-
-    invariant changes.are_real(before, after)
-    invariant changes.has_moves_up_to(from, before, after)
 
     if to == after.size or (from < before.size and before[from].outranks(after[to])) {
       changes.exits.push(Exit { id: before[from].id, from })
@@ -151,7 +147,6 @@ proof fn exits_ignore_rest<T: Owned>(list: [Hit<T>], exits: [Exit], rest: [Hit<T
   if exits.last() is some(exit) and exit.from < list.size {
     shorter = list[..exit.from] + list[exit.from + 1..]
     exits_ignore_rest(shorter, exits[..exits.size - 1], rest)
-    prove identical((list + rest)[..exit.from] + (list + rest)[exit.from + 1..], shorter + rest)
   }
 }
 

@@ -103,7 +103,6 @@ fn insert<T: Owned>(
     filter_all(above, candidate => candidate.times_overtaken < places)
   }
 
-  proof filter_join(above, below, candidate => candidate.times_overtaken < places)
   candidates.retain(candidate => candidate.times_overtaken < places)
 }
 

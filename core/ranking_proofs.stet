@@ -69,10 +69,7 @@ proof fn skyband_of_unexpired<T: Owned>(hits: [Hit<T>], now: Moment, places: Siz
     hit = hits[hits.size - 1]
     skyband_of_unexpired(better, now, places)
     if hit.expires > now {
-      prove identical(unexpired(hits, now), unexpired(better, now) + [hit])
       prove lasting(unexpired(better, now), hit.expires) == lasting(better, hit.expires)
-    } else {
-      prove identical(unexpired(hits, now), unexpired(better, now))
     }
   }
 }
@@ -83,10 +80,7 @@ proof fn skyband_of_join<T: Owned>(above: [Hit<T>], below: [Hit<T>], places: Siz
     skyband([], above, places) + skyband(above, below, places),
   )
 
-  if below.size > 0 {
-    skyband_of_join(above, below[..below.size - 1], places)
-    prove identical((above + below)[..above.size + below.size - 1], above + below[..below.size - 1])
-  }
+  if below.size > 0 { skyband_of_join(above, below[..below.size - 1], places) }
 }
 
 // Counting among the candidates is as good as counting among all the hits, up to `places`, since
@@ -97,9 +91,7 @@ proof fn discards_are_not_missed<T: Owned>(hits: [Hit<T>], time: Moment, places:
 
   if hits.size > 0 {
     better = hits[..hits.size - 1]
-    hit = hits[hits.size - 1]
     discards_are_not_missed(better, time, places)
-    prove if hit.expires >= time { lasting(better, time) >= lasting(better, hit.expires) }
   }
 }
 
@@ -126,10 +118,6 @@ proof fn skyband_below_hopeless<T: Owned>(
 
   if below.size > 0 {
     skyband_below_hopeless(above, hit, below[..below.size - 1], places)
-    last = below[below.size - 1]
-    prove if last.expires <= hit.expires {
-      lasting(above, last.expires) >= lasting(above, hit.expires)
-    }
   }
 }
 
@@ -158,10 +146,6 @@ proof fn ranked_splits<T: Owned>(hits: [Hit<T>], hit: Hit<T>) {
   if hits.size > 0 {
     better = hits[..hits.size - 1]
     ranked_splits(better, hit)
-    if is_better(hits[hits.size - 1], hit) {
-      filter_all(hits, other => is_better(other, hit))
-      filter_none(hits, other => not is_better(other, hit))
-    }
   }
 }
 
@@ -185,9 +169,7 @@ proof fn skyband_with_hit<T: Owned>(hits: [Hit<T>], hit: Hit<T>, places: Size, p
   skyband_of_join(above, below, places)
   skyband_keeps_side([], above, hit, true, places)
   skyband_keeps_side(above, below, hit, false, places)
-  prove position == skyband([], above, places).size
   prove identical(candidates[..position], skyband([], above, places))
-  prove identical(candidates[position..], skyband(above, below, places))
   discards_are_not_missed(above, hit.expires, places)
   skyband_of_join(above + [hit], below, places)
   if lasting(above, hit.expires) >= places {
@@ -201,11 +183,6 @@ proof fn skyband_with_hit<T: Owned>(hits: [Hit<T>], hit: Hit<T>, places: Size, p
 proof fn overtakers_come_first<T: Owned>(hits: [Hit<T>], position: Int) {
   require is_ranked(hits), 0 <= position < hits.size
   claim overtakers(hits, hits[position]) == lasting(hits[..position], hits[position].expires)
-
-  hit = hits[position]
-  prove identical(hits, hits[..position] + hits[position..])
-  prove overtakers(hits[position..], hit) == 0
-  prove overtakers(hits[..position], hit) == lasting(hits[..position], hit.expires)
 }
 
 proof fn skyband_is_contenders<T: Owned>(hits: [Hit<T>], count: Int, places: Size) {
@@ -218,7 +195,6 @@ proof fn skyband_is_contenders<T: Owned>(hits: [Hit<T>], count: Int, places: Siz
   if count > 0 {
     skyband_is_contenders(hits, count - 1, places)
     overtakers_come_first(hits, count - 1)
-    prove identical(hits[..count][..count - 1], hits[..count - 1])
   }
 }
 
@@ -230,10 +206,7 @@ proof fn skyband_outlives_top<T: Owned>(hits: [Hit<T>], now: Moment, places: Siz
     better = hits[..hits.size - 1]
     hit = hits[hits.size - 1]
     skyband_outlives_top(better, now, places)
-    if hit.expires <= now {
-      prove identical(better, better[..places] + better[places..])
-      prove lasting(better[..places], hit.expires) == places
-    }
+    if hit.expires <= now { prove lasting(better[..places], hit.expires) == places }
   }
 }
 
