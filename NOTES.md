@@ -15,3 +15,13 @@ SPEC.md leaves these open. Each line gives what the package does today.
 4. Replaying the reported changes reproduces every list exactly.
 5. Only real changes are reported, and a list that didn't change isn't mentioned.
 6. An arrival is scored only for the queries that share a term with it.
+
+## Other rules
+- Terms are compared byte for byte. The caller splits text into terms, and folds their case.
+- If a query or an item repeats a term, its weights add up.
+- A query with no terms, or with no places, is accepted, and its list stays empty.
+- Items are numbered from 0 in order of arrival, counting those that match nothing or came already expired. Adding an equal item again makes a second item.
+- A matcher never reuses a query's id. Ids from different matchers can be equal, so an id belongs with the matcher that gave it.
+- Unregistering a query reports no exits. `top` and `retained` then return none for it.
+- A jump of the clock reports the net change, so an item that would have placed only during the jump is never reported.
+- An item that's only pushed up or down by another is reported as a move.
