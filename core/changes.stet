@@ -72,6 +72,22 @@ pub spec fn Changes.describe(self, before: [Hit<T>], after: [Hit<T>]) -> Bool {
   @turns(before, after)
     and @are_real(before, after)
     and @has_moves_up_to(before.size, before, after)
+    and @are_in_order()
+}
+
+// Whether the changes of each kind are in order of position, with none of them twice.
+pub spec fn Changes.are_in_order(self) -> Bool {
+  (every j in 0..@exits.size {
+    every i in 0..j { @exits[i].from < @exits[j].from }
+  })
+    and (every j in 0..@moves.size {
+      every i in 0..j {
+        @moves[i].from < @moves[j].from and @moves[i].to < @moves[j].to
+      }
+    })
+    and (every j in 0..@entries.size {
+      every i in 0..j { @entries[i].to < @entries[j].to }
+    })
 }
 
 // Whether replaying the changes on one list gives the other, with every position in range.
