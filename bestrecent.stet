@@ -46,6 +46,7 @@ pub type Matcher<T: Owned> {
   claim every query, _ in @rankings { Int(query) < @queries_registered }
   claim is_in_step(@expiries, @rankings)
   claim every _, list in @rankings { list.is_current(@now) }
+  claim every method { @queries_registered >= old @queries_registered }
 
 pub fn Matcher.new(now: Moment) -> Matcher<T> {
   claim result.now == now and every query: QueryId { not result.has(query) }
@@ -59,6 +60,9 @@ pub fn Matcher.register(edit self, terms: [(Str, Weight)], places: Size) -> Quer
   claim not (old self).has(result) and @has(result)
   claim @places(result) == places and @full_ranking(result).size == 0
   claim @differs_only_in(result, old self)
+
+  // Ids only go up, even past those of queries that are gone.
+  claim old @queries_registered <= Int(result) < @queries_registered
 
   query = QueryId(@queries_registered)
   @queries_registered += 1
@@ -87,7 +91,7 @@ pub fn Matcher.add(
   expires: Moment,
 ) -> List<Update<T>> {
   claim @now == old @now and @has_queries_of(old self)
-  claim are_reported(result, old @rankings, @rankings)
+  claim are_reported(result, old @rankings, @rankings) and are_in_order(result)
   claim every shared: Frozen<T> {
     if identical(shared.value, old item) {
       @has_taken_in(shared, (old @index).scores(terms), expires, old self)
@@ -141,7 +145,10 @@ pub fn Matcher.advance(edit self, now: Moment) -> List<Update<T>> fails ClockWen
   claim fails == (now < old @now)
   claim if fails { identical(self, old self) }
   claim if succeeds { @now == now and @has_queries_of(old self) }
-  claim if succeeds { are_reported(result, old @rankings, @rankings) }
+  claim if succeeds {
+    are_reported(result, old @rankings, @rankings) and are_in_order(result)
+  }
+
   claim if succeeds {
     every query: QueryId {
       identical(@full_ranking(query), unexpired((old self).full_ranking(query), now))
@@ -250,7 +257,8 @@ pub spec fn Matcher.differs_only_in(self, query: QueryId, earlier: Matcher<T>) -
   }
 }
 
-// Whether each list that changed has one update, which has exactly its changes.
+// Whether each list that changed has one update, which has exactly its changes, and no other list
+// has any.
 spec fn are_reported<T: Owned>(
   updates: [Update<T>],
   before: Map<QueryId, Ranking<T>>,
@@ -260,12 +268,20 @@ spec fn are_reported<T: Owned>(
     before.has(update.query)
       and after.has(update.query)
       and update.changes.describe(before[update.query].full_top(), after[update.query].full_top())
+      and not update.changes.are_empty()
   })
     and (every query, list in after {
       (before.has(query) and identical(list.full_top(), before[query].full_top()))
         or any update in updates { update.query == query }
     })
     and (every query: QueryId { updates.count(update => update.query == query) <= 1 })
+}
+
+// Whether the updates are in the order that their queries were registered.
+spec fn are_in_order<T: Owned>(updates: [Update<T>]) -> Bool {
+  every j in 0..updates.size {
+    every i in 0..j { updates[i].query < updates[j].query }
+  }
 }
 
 // Whether the schedule has each list's next expiry, and nothing else.
@@ -288,6 +304,7 @@ proof fn one_more_is_reported<T: Owned>(
     every other in updates { other.query != update.query }
   require before.has(update.query), after.has(update.query)
   require update.changes.describe(before[update.query].full_top(), after[update.query].full_top())
+  require not update.changes.are_empty()
   require every other: QueryId {
     other == update.query or identical(after.get(other), earlier.get(other))
   }

@@ -75,6 +75,10 @@ pub spec fn Changes.describe(self, before: [Hit<T>], after: [Hit<T>]) -> Bool {
     and @are_in_order()
 }
 
+pub spec fn Changes.are_empty(self) -> Bool {
+  @exits.size == 0 and @moves.size == 0 and @entries.size == 0
+}
+
 // Whether the changes of each kind are in order of position, with none of them twice.
 pub spec fn Changes.are_in_order(self) -> Bool {
   (every j in 0..@exits.size {

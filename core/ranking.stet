@@ -63,7 +63,7 @@ pub fn Ranking.offer(edit self, take hit: Hit<T>) -> Changes<T>? {
   }
 
   claim if result is some(changes) {
-    changes.describe((old self).full_top(), @full_top())
+    changes.describe((old self).full_top(), @full_top()) and not changes.are_empty()
   } else {
     identical(@full_top(), (old self).full_top())
   }
@@ -119,6 +119,7 @@ fn overtake<T: Owned>(edit worse: [Candidate<T>], expires: Moment) {
 pub fn Ranking.expire(edit self, now: Moment) -> Changes<T> {
   claim @has_expired(old self, now)
   claim result.describe((old self).full_top(), @full_top())
+  claim if not (old self).is_current(now) { not result.are_empty() }
 
   before = @top()
   proof skyband_of_unexpired(@full, now, @places)
