@@ -155,6 +155,11 @@ pub fn Matcher.advance(edit self, now: Moment) -> List<Update<T>> fails ClockWen
     }
   }
 
+  // A caller who sleeps until `next_expiry` misses no change, and doesn't wake for nothing.
+  claim if succeeds {
+    (result.size > 0) == ((old self).next_expiry() is some(due) and due <= now)
+  }
+
   if now < @now { fail ClockWentBack { now: @now, asked: now } }
   @now = now
 
@@ -188,9 +193,7 @@ pub fn Matcher.advance(edit self, now: Moment) -> List<Update<T>> fails ClockWen
 pub fn Matcher.top(self, query: QueryId) -> List<Hit<T>>? {
   claim (result is not none) == @has(query)
   claim is_ranked(@full_ranking(query))
-  claim if result is some(list) {
-    identical(list, @full_ranking(query)[..min(@places(query), @full_ranking(query).size)])
-  }
+  claim if result is some(list) { identical(list, @full_top(query)) }
 
   list = try @rankings.get(query)
   proof ranking.stale_hits_do_not_matter(list, @now)
@@ -211,7 +214,25 @@ pub fn Matcher.retained(self, query: QueryId) -> Size? {
 }
 
 // Returns the earliest time at which `advance` would change a list, or none if they're all empty.
-pub fn Matcher.next_expiry(self) -> Moment? { (try @expiries.first()).0 }
+pub fn Matcher.next_expiry(self) -> Moment? {
+  claim every query: QueryId {
+    every hit in @full_top(query) { result is some(time) and time <= hit.expires }
+  }
+
+  claim if result is some(time) {
+    any query: QueryId {
+      any hit in @full_top(query) { hit.expires == time }
+    }
+  }
+
+  // A caller who sleeps until then never spins.
+  claim if result is some(time) { time > @now }
+
+  proof lists_are_current(self)
+  (time, query) = try @expiries.first()
+  prove any hit in @full_top(query) { hit.expires == time }
+  time
+}
 
 // The claims are written in terms of these definitions.
 
@@ -222,6 +243,11 @@ pub spec fn Matcher.places(self, query: QueryId) -> Size { @rankings.get(query)?
 // Every unexpired hit since the query was registered, best first, whether or not it was retained.
 pub spec fn Matcher.full_ranking(self, query: QueryId) -> [Hit<T>] {
   if @rankings.get(query) is some(list) { unexpired(list.full, @now) } else { [] }
+}
+
+// What the query's list should be.
+pub spec fn Matcher.full_top(self, query: QueryId) -> [Hit<T>] {
+  @full_ranking(query)[..min(@places(query), @full_ranking(query).size)]
 }
 
 // Whether an arrival joined the full ranking of each query that it was scored for, and no other.
@@ -290,6 +316,14 @@ spec fn is_in_step<T: Owned>(expiries: Schedule, rankings: Map<QueryId, Ranking<
     every time: Moment {
       expiries.has(time, query) == (rankings.get(query) is some(list) and list.due() == time)
     }
+  }
+}
+
+proof fn lists_are_current<T: Owned>(matcher: Matcher<T>) {
+  claim every query, list in matcher.rankings {
+    identical(matcher.full_top(query), list.full_top())
+  } by {
+    ranking.stale_hits_do_not_matter(list, matcher.now)
   }
 }
 
