@@ -44,6 +44,7 @@ pub type Matcher<T: Owned> {
     every hit in list.full { Int(hit.id) < @items_added }
   }
   claim every query, _ in @rankings { Int(query) < @queries_registered }
+  claim every query: QueryId { @rankings.has(query) or @index.lacks(query) }
   claim is_in_step(@expiries, @rankings)
   claim every _, list in @rankings { list.is_current(@now) }
   claim every method { @queries_registered >= old @queries_registered }
@@ -217,6 +218,8 @@ pub fn Matcher.retained(self, query: QueryId) -> Size? {
 pub fn Matcher.next_expiry(self) -> Moment? {
   claim every query: QueryId {
     every hit in @full_top(query) { result is some(time) and time <= hit.expires }
+  } by {
+    listed_hits_are_scheduled(self, query)
   }
 
   claim if result is some(time) {
@@ -300,7 +303,9 @@ spec fn are_reported<T: Owned>(
       (before.has(query) and identical(list.full_top(), before[query].full_top()))
         or any update in updates { update.query == query }
     })
-    and (every query: QueryId { updates.count(update => update.query == query) <= 1 })
+    and (every j in 0..updates.size {
+      every i in 0..j { updates[i].query != updates[j].query }
+    })
 }
 
 // Whether the updates are in the order that their queries were registered.
@@ -317,6 +322,17 @@ spec fn is_in_step<T: Owned>(expiries: Schedule, rankings: Map<QueryId, Ranking<
       expiries.has(time, query) == (rankings.get(query) is some(list) and list.due() == time)
     }
   }
+}
+
+proof fn listed_hits_are_scheduled<T: Owned>(matcher: Matcher<T>, query: QueryId) {
+  claim every hit in matcher.full_top(query) {
+    matcher.rankings.get(query) is some(list)
+      and list.due() is some(time)
+      and time <= hit.expires
+      and matcher.expiries.has(time, query)
+  }
+
+  lists_are_current(matcher)
 }
 
 proof fn lists_are_current<T: Owned>(matcher: Matcher<T>) {

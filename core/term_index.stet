@@ -12,19 +12,44 @@ pub type TermIndex {
   weights_by_term: Map<Text, Map<QueryId, Int>> = Map(),
   terms_by_query: Map<QueryId, Set<Text>> = Map(),
 }
+  claim every query: QueryId {
+    every term: Text {
+      @has(query, term) == (@terms_by_query.get(query) is some(terms) and terms.has(term))
+    }
+  }
+  // A query that's removed leaves nothing behind.
+  claim every _, weights in @weights_by_term { weights.size > 0 }
+  claim every _, terms in @terms_by_query { terms.size > 0 }
 
-pub fn TermIndex.new() -> TermIndex { TermIndex {} }
+pub fn TermIndex.new() -> TermIndex {
+  claim every query: QueryId { result.lacks(query) }
+
+  TermIndex {}
+}
 
 pub fn TermIndex.add(edit self, query: QueryId, terms: [(Str, Weight)]) {
-  for (term, weight) in terms {
+  proved require @lacks(query)
+  claim @has_terms(query, terms)
+  claim @differs_only_in(query, old self)
+
+  for at, (term, weight) in terms {
+    invariant @has_terms(query, terms[..at])
+    invariant @differs_only_in(query, old self)
+
     @weights_by_term.get_or_insert(term, Map()).get_or_insert(query, 0) += weight
     @terms_by_query.get_or_insert(query, Set()).add(term)
   }
 }
 
 pub fn TermIndex.remove(edit self, query: QueryId) {
+  claim @lacks(query)
+  claim @differs_only_in(query, old self)
+
   terms = @terms_by_query.swap_remove(query) else return
   for term in terms {
+    invariant every other: Text { @has(query, other) == _rest.has(other) }
+    invariant @differs_only_in(query, old self)
+
     edit weights = @weights_by_term[term]
     weights.swap_remove(query)
     if weights.is_empty() { @weights_by_term.swap_remove(term) }
@@ -33,13 +58,73 @@ pub fn TermIndex.remove(edit self, query: QueryId) {
 
 // Returns an item's score for each query that shares a term with it. No other query is visited.
 pub fn TermIndex.scores(self, terms: [(Str, Weight)]) -> Map<QueryId, Score> {
+  claim every query: QueryId { result.has(query) == @matches(query, terms) }
+  claim every query, score in result { score == @score(query, terms) }
+
   var scores = Map<QueryId, Score>()
-  for (term, item_weight) in terms {
+  for at, (term, item_weight) in terms {
+    invariant every other: QueryId { scores.has(other) == @matches(other, terms[..at]) }
+    invariant every other: QueryId { (scores.get(other) else 0) == @score(other, terms[..at]) }
+
     weights = @weights_by_term.get(term) else continue
     for query, query_weight in weights {
+      invariant every other: QueryId {
+        scores.has(other)
+          == (@matches(other, terms[..at]) or (weights.has(other) and not _rest.has(other)))
+      }
+
+      invariant every other: QueryId {
+        (scores.get(other) else 0)
+          == @score(other, terms[..at])
+            + if _rest.has(other) { 0 } else { @weight(other, term) * item_weight }
+      }
+
       scores.get_or_insert(query, 0) += Score(query_weight) * Score(item_weight)
     }
   }
 
   scores
+}
+
+// The claims are written in terms of these definitions.
+
+pub spec fn TermIndex.has(self, query: QueryId, term: Str) -> Bool {
+  @weights_by_term.get(term) is some(weights) and weights.has(query)
+}
+
+pub spec fn TermIndex.weight(self, query: QueryId, term: Str) -> Int {
+  if @weights_by_term.get(term) is some(weights) { weights.get(query) else 0 } else { 0 }
+}
+
+// Whether the query has just these terms, each with the total of the weights given for it.
+pub spec fn TermIndex.has_terms(self, query: QueryId, terms: [(Str, Weight)]) -> Bool {
+  every term: Text {
+    @has(query, term) == terms.any(((given, _)) => given == term)
+      and @weight(query, term)
+        == terms.sum(((given, weight)) => if given == term { Int(weight) } else { 0 })
+  }
+}
+
+pub spec fn TermIndex.lacks(self, query: QueryId) -> Bool {
+  every term: Text { not @has(query, term) }
+}
+
+// Whether an item with these terms shares one with the query.
+pub spec fn TermIndex.matches(self, query: QueryId, terms: [(Str, Weight)]) -> Bool {
+  terms.any(((term, _)) => @has(query, term))
+}
+
+pub spec fn TermIndex.score(self, query: QueryId, terms: [(Str, Weight)]) -> Int {
+  terms.sum(((term, item_weight)) => @weight(query, term) * item_weight)
+}
+
+pub spec fn TermIndex.differs_only_in(self, query: QueryId, earlier: TermIndex) -> Bool {
+  every other: QueryId {
+    every term: Text {
+      if other != query {
+        @has(other, term) == earlier.has(other, term)
+          and @weight(other, term) == earlier.weight(other, term)
+      }
+    }
+  }
 }
