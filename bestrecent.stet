@@ -48,9 +48,16 @@ pub type Matcher<T: Owned> {
   claim is_in_step(@expiries, @rankings)
   claim every _, list in @rankings { list.is_current(@now) }
   claim every method { @queries_registered >= old @queries_registered }
+  // A query keeps its terms for as long as it's registered.
+  claim every method {
+    every query: QueryId {
+      if (old self).has(query) and @has(query) { @index.agrees_on(query, old @index) }
+    }
+  }
 
 pub fn Matcher.new(now: Moment) -> Matcher<T> {
-  claim result.now == now and every query: QueryId { not result.has(query) }
+  claim result.now == now and result.items_added == 0
+  claim every query: QueryId { not result.has(query) }
 
   Matcher { now }
 }
@@ -60,6 +67,7 @@ pub fn Matcher.new(now: Moment) -> Matcher<T> {
 pub fn Matcher.register(edit self, terms: [(Str, Weight)], places: Size) -> QueryId {
   claim not (old self).has(result) and @has(result)
   claim @places(result) == places and @full_ranking(result).size == 0
+  claim @has_terms(result, terms)
   claim @differs_only_in(result, old self)
 
   // Ids only go up, even past those of queries that are gone.
@@ -92,11 +100,10 @@ pub fn Matcher.add(
   expires: Moment,
 ) -> List<Update<T>> {
   claim @now == old @now and @has_queries_of(old self)
+  claim @items_added == old @items_added + 1
   claim are_reported(result, old @rankings, @rankings) and are_in_order(result)
   claim every shared: Frozen<T> {
-    if identical(shared.value, old item) {
-      @has_taken_in(shared, (old @index).scores(terms), expires, old self)
-    }
+    if identical(shared.value, old item) { @has_taken_in(shared, terms, expires, old self) }
   }
 
   id = ItemId(@items_added)
@@ -145,7 +152,10 @@ pub fn Matcher.add(
 pub fn Matcher.advance(edit self, now: Moment) -> List<Update<T>> fails ClockWentBack {
   claim fails == (now < old @now)
   claim if fails { identical(self, old self) }
-  claim if succeeds { @now == now and @has_queries_of(old self) }
+  claim if succeeds {
+    @now == now and @items_added == old @items_added and @has_queries_of(old self)
+  }
+
   claim if succeeds {
     are_reported(result, old @rankings, @rankings) and are_in_order(result)
   }
@@ -243,6 +253,21 @@ pub spec fn Matcher.has(self, query: QueryId) -> Bool { @rankings.has(query) }
 
 pub spec fn Matcher.places(self, query: QueryId) -> Size { @rankings.get(query)?.places else 0 }
 
+// Whether the query has just these terms, with these weights.
+pub spec fn Matcher.has_terms(self, query: QueryId, terms: [(Str, Weight)]) -> Bool {
+  @index.has_terms(query, terms)
+}
+
+// Whether an item with these terms shares one with the query.
+pub spec fn Matcher.matches(self, query: QueryId, terms: [(Str, Weight)]) -> Bool {
+  @index.matches(query, terms)
+}
+
+// What an item with these terms scores for the query.
+pub spec fn Matcher.score(self, query: QueryId, terms: [(Str, Weight)]) -> Int {
+  @index.score(query, terms)
+}
+
 // Every unexpired hit since the query was registered, best first, whether or not it was retained.
 pub spec fn Matcher.full_ranking(self, query: QueryId) -> [Hit<T>] {
   if @rankings.get(query) is some(list) { unexpired(list.full, @now) } else { [] }
@@ -253,21 +278,23 @@ pub spec fn Matcher.full_top(self, query: QueryId) -> [Hit<T>] {
   @full_ranking(query)[..min(@places(query), @full_ranking(query).size)]
 }
 
-// Whether an arrival joined the full ranking of each query that it was scored for, and no other.
+// Whether an arrival joined the full ranking of each query that shares a term with it, and no
+// other.
 pub spec fn Matcher.has_taken_in(
   self,
   item: Frozen<T>,
-  scores: Map<QueryId, Score>,
+  terms: [(Str, Weight)],
   expires: Moment,
   earlier: Matcher<T>,
 ) -> Bool {
   id = ItemId(earlier.items_added)
   every query: QueryId {
-    if @has(query) and expires > @now and scores.get(query) is some(score) {
-      identical(
-        @full_ranking(query),
-        with_hit(earlier.full_ranking(query), Hit { id, score, expires, item }),
-      )
+    if @has(query) and expires > @now and @matches(query, terms) {
+      Score.of(@score(query, terms)) is some(score)
+        and identical(
+          @full_ranking(query),
+          with_hit(earlier.full_ranking(query), Hit { id, score, expires, item }),
+        )
     } else {
       identical(@full_ranking(query), earlier.full_ranking(query))
     }
@@ -275,15 +302,18 @@ pub spec fn Matcher.has_taken_in(
 }
 
 pub spec fn Matcher.has_queries_of(self, earlier: Matcher<T>) -> Bool {
-  every query: QueryId {
+  identical(@index, earlier.index) and every query: QueryId {
     @has(query) == earlier.has(query) and @places(query) == earlier.places(query)
   }
 }
 
 pub spec fn Matcher.differs_only_in(self, query: QueryId, earlier: Matcher<T>) -> Bool {
-  @now == earlier.now and every other: QueryId {
-    other == query or identical(@rankings.get(other), earlier.rankings.get(other))
-  }
+  @now == earlier.now
+    and @items_added == earlier.items_added
+    and @index.differs_only_in(query, earlier.index)
+    and every other: QueryId {
+      other == query or identical(@rankings.get(other), earlier.rankings.get(other))
+    }
 }
 
 // Whether each list that changed has one update, which has exactly its changes, and no other list

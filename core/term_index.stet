@@ -118,13 +118,14 @@ pub spec fn TermIndex.score(self, query: QueryId, terms: [(Str, Weight)]) -> Int
   terms.sum(((term, item_weight)) => @weight(query, term) * item_weight)
 }
 
-pub spec fn TermIndex.differs_only_in(self, query: QueryId, earlier: TermIndex) -> Bool {
-  every other: QueryId {
-    every term: Text {
-      if other != query {
-        @has(other, term) == earlier.has(other, term)
-          and @weight(other, term) == earlier.weight(other, term)
-      }
-    }
+// Whether the query has the same terms in both indexes, with the same weights.
+pub spec fn TermIndex.agrees_on(self, query: QueryId, earlier: TermIndex) -> Bool {
+  every term: Text {
+    @has(query, term) == earlier.has(query, term)
+      and @weight(query, term) == earlier.weight(query, term)
   }
+}
+
+pub spec fn TermIndex.differs_only_in(self, query: QueryId, earlier: TermIndex) -> Bool {
+  every other: QueryId { other == query or @agrees_on(other, earlier) }
 }
