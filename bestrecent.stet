@@ -69,12 +69,13 @@ pub fn Matcher.register(edit self, terms: [(Str, Weight)], places: Size) -> Quer
   claim @places(result) == places and @full_ranking(result).size == 0
   claim @has_terms(result, terms)
   claim @differs_only_in(result, old self)
+  claim never panics except [next_number, term_index.add_weight]
+  claim terminates
 
   // Ids only go up, even past those of queries that are gone.
   claim old @queries_registered <= Int(result) < @queries_registered
 
-  query = QueryId(@queries_registered)
-  @queries_registered += 1
+  query = QueryId(next_number(edit @queries_registered))
   @index.add(query, terms)
   @rankings[query] = Ranking.new(places)
   query
@@ -84,7 +85,10 @@ pub fn Matcher.register(edit self, terms: [(Str, Weight)], places: Size) -> Quer
 pub fn Matcher.unregister(edit self, query: QueryId) -> Bool {
   claim result == (old self).has(query) and not @has(query)
   claim @differs_only_in(query, old self)
+  claim never panics
+  claim terminates
 
+  proof schedule.is_no_larger_than(@expiries, SpecMap.of(@rankings).keys())
   removed = @rankings.swap_remove(query) else return false
   @index.remove(query)
   @expiries.move(query, from: removed.next_expiry(), to: none)
@@ -101,13 +105,14 @@ pub fn Matcher.add(
 ) -> List<Update<T>> {
   claim @now == old @now and @has_queries_of(old self)
   claim @items_added == old @items_added + 1
+  claim never panics except [next_number, term_index.add_product]
+  claim terminates
   claim are_reported(result, old @rankings, @rankings) and are_in_order(result)
   claim every shared: Frozen<T> {
     if identical(shared.value, old item) { @has_taken_in(shared, terms, expires, old self) }
   }
 
-  id = ItemId(@items_added)
-  @items_added += 1
+  id = ItemId(next_number(edit @items_added))
   if expires <= @now { return [] }
 
   shared_item = Frozen.of(item)
@@ -136,6 +141,7 @@ pub fn Matcher.add(
       }
     }
 
+    proof schedule.is_no_larger_than(@expiries, SpecMap.of(@rankings).keys())
     edit list = @rankings[query]
     was_due = list.next_expiry()
     changed = list.offer(Hit { id, score, expires, item: shared_item }) else continue
@@ -150,6 +156,8 @@ pub fn Matcher.add(
 // Moves the clock forward, and drops the items that expire at or before `now`. Returns one update
 // for each list that changed, in order of registration, however many of its hits expired.
 pub fn Matcher.advance(edit self, now: Moment) -> List<Update<T>> fails ClockWentBack {
+  claim never panics
+  claim terminates
   claim fails == (now < old @now)
   claim if fails { identical(self, old self) }
   claim if succeeds {
@@ -176,6 +184,7 @@ pub fn Matcher.advance(edit self, now: Moment) -> List<Update<T>> fails ClockWen
 
   var updates = List<Update<T>>()
   while @expiries.first() is some((due, query)) and due <= now {
+    decreases @rankings.entry_list().count(entry => not entry.value.is_current(now))
     invariant are_reported(updates, old @rankings, @rankings)
     invariant every update in updates {
       @rankings.get(update.query) is some(list) and list.is_current(now)
@@ -188,6 +197,7 @@ pub fn Matcher.advance(edit self, now: Moment) -> List<Update<T>> fails ClockWen
 
     invariant is_in_step(@expiries, @rankings)
 
+    proof schedule.is_no_larger_than(@expiries, SpecMap.of(@rankings).keys())
     spec earlier = @rankings
     edit list = @rankings[query]
     update = Update { query, changes: list.expire(now) }
@@ -203,6 +213,8 @@ pub fn Matcher.advance(edit self, now: Moment) -> List<Update<T>> fails ClockWen
 // Returns a query's list, best first, or none if it isn't registered.
 pub fn Matcher.top(self, query: QueryId) -> List<Hit<T>>? {
   claim (result is not none) == @has(query)
+  claim never panics
+  claim terminates
   claim is_ranked(@full_ranking(query))
   claim if result is some(list) { identical(list, @full_top(query)) }
 
@@ -215,6 +227,8 @@ pub fn Matcher.top(self, query: QueryId) -> List<Hit<T>>? {
 // registered.
 pub fn Matcher.retained(self, query: QueryId) -> Size? {
   claim (result is not none) == @has(query)
+  claim never panics
+  claim terminates
   claim if result is some(count) {
     count == contenders(@full_ranking(query), @places(query)).size
   }
@@ -226,6 +240,8 @@ pub fn Matcher.retained(self, query: QueryId) -> Size? {
 
 // Returns the earliest time at which `advance` would change a list, or none if they're all empty.
 pub fn Matcher.next_expiry(self) -> Moment? {
+  claim never panics
+  claim terminates
   claim every query: QueryId {
     every hit in @full_top(query) { result is some(time) and time <= hit.expires }
   } by {
@@ -246,6 +262,9 @@ pub fn Matcher.next_expiry(self) -> Moment? {
   prove any hit in @full_top(query) { hit.expires == time }
   time
 }
+
+// Returns the count, and adds one to it. This panics only after 2^63 - 1 calls.
+fn next_number(edit count: Int) -> Int { replace(edit count, count + 1) }
 
 // The claims are written in terms of these definitions.
 

@@ -86,6 +86,7 @@ fn insert<T: Owned>(
   places: Size,
 ) {
   require position <= candidates.size
+  proved require every candidate in candidates { candidate.times_overtaken < places }
   claim identical(candidates, inserted(old candidates, position, old hit, places))
   claim if every candidate in old candidates { candidate.times_overtaken < places } {
     candidates.size >= position and identical(candidates[..position], (old candidates)[..position])
@@ -107,6 +108,7 @@ fn insert<T: Owned>(
 }
 
 fn overtake<T: Owned>(edit worse: [Candidate<T>], expires: Moment) {
+  proved require every candidate in worse { candidate.times_overtaken < 1 << 56 }
   claim identical(worse, (old worse).map(candidate => challenged(candidate, expires)))
 
   for edit candidate in worse {

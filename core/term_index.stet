@@ -36,7 +36,7 @@ pub fn TermIndex.add(edit self, query: QueryId, terms: [(Str, Weight)]) {
     invariant @has_terms(query, terms[..at])
     invariant @differs_only_in(query, old self)
 
-    @weights_by_term.get_or_insert(term, Map()).get_or_insert(query, 0) += weight
+    add_weight(edit @weights_by_term.get_or_insert(term, Map()).get_or_insert(query, 0), weight)
     @terms_by_query.get_or_insert(query, Set()).add(term)
   }
 }
@@ -79,11 +79,19 @@ pub fn TermIndex.scores(self, terms: [(Str, Weight)]) -> Map<QueryId, Score> {
             + if _rest.has(other) { 0 } else { @weight(other, term) * item_weight }
       }
 
-      scores.get_or_insert(query, 0) += Score(query_weight) * Score(item_weight)
+      add_product(edit scores.get_or_insert(query, 0), query_weight, item_weight)
     }
   }
 
   scores
+}
+
+// These two sums can overflow only if a query or an item is given more than 2^32 terms. They stand
+// alone so that the claims about panics can allow just that.
+pub fn add_weight(edit total: Int, weight: Weight) { total += weight }
+
+pub fn add_product(edit score: Score, query_weight: Int, item_weight: Weight) {
+  score += Score(query_weight) * Score(item_weight)
 }
 
 // The claims are written in terms of these definitions.
