@@ -1,4 +1,5 @@
 // Finds the queries that share a term with an item, and scores the item for each of them.
+import cost
 import ./hits { Score }
 
 // Queries are numbered in their order of registration.
@@ -60,6 +61,7 @@ pub fn TermIndex.remove(edit self, query: QueryId) {
 pub fn TermIndex.scores(self, terms: [(Str, Weight)]) -> Map<QueryId, Score> {
   claim every query: QueryId { result.has(query) == @matches(query, terms) }
   claim every query, score in result { score == @score(query, terms) }
+  claim cost.steps() <= @search_steps(terms)
 
   var scores = Map<QueryId, Score>()
   for at, (term, item_weight) in terms {
@@ -124,6 +126,11 @@ pub spec fn TermIndex.matches(self, query: QueryId, terms: [(Str, Weight)]) -> B
 
 pub spec fn TermIndex.score(self, query: QueryId, terms: [(Str, Weight)]) -> Int {
   terms.sum(((term, item_weight)) => @weight(query, term) * item_weight)
+}
+
+// A search may read each of an item's terms, and take one step for each query that has that term.
+pub spec fn TermIndex.search_steps(self, terms: [(Str, Weight)]) -> Int {
+  terms.sum(((term, _)) => 2 + term.size + (@weights_by_term.get(term)?.size else 0))
 }
 
 // Whether the query has the same terms in both indexes, with the same weights.
