@@ -218,6 +218,9 @@ pub fn Matcher.top(self, query: QueryId) -> List<Hit<T>>? {
   claim is_ranked(@full_ranking(query))
   claim if result is some(list) { identical(list, @full_top(query)) }
 
+  // It's the same list that the claims about updates describe.
+  claim if result is some(list) { identical(list, @rankings[query].full_top()) }
+
   list = try @rankings.get(query)
   proof ranking.stale_hits_do_not_matter(list, @now)
   list.top()
@@ -264,7 +267,7 @@ pub fn Matcher.next_expiry(self) -> Moment? {
 }
 
 // Returns the count, and adds one to it. This panics only after 2^63 - 1 calls.
-fn next_number(edit count: Int) -> Int { replace(edit count, count + 1) }
+internal fn next_number(edit count: Int) -> Int { replace(edit count, count + 1) }
 
 // The claims are written in terms of these definitions.
 

@@ -61,6 +61,7 @@ pub fn Changes.replay(self, edit list: List<Hit<T>>) {
   for at, entry in @entries {
     invariant identical(with_entries(stayers, @entries[..at]), some(list[..]))
 
+    proof first_entries_fit(stayers, @entries, at + 1)
     list.insert(entry.to, entry.hit)
   }
 }
@@ -176,4 +177,13 @@ proof fn entries_ignore_rest<T: Owned>(list: [Hit<T>], entries: [Entry<T>], rest
   }
 
   if entries.size > 0 { entries_ignore_rest(list, entries[..entries.size - 1], rest) }
+}
+
+proof fn first_entries_fit<T: Owned>(list: [Hit<T>], entries: [Entry<T>], count: Int) {
+  require 0 <= count <= entries.size
+  claim if with_entries(list, entries) is not none {
+    with_entries(list, entries[..count]) is not none
+  }
+
+  if count < entries.size { first_entries_fit(list, entries[..entries.size - 1], count) }
 }

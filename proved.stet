@@ -1,0 +1,96 @@
+// What a user of the package can count on, in terms of the calls that they make. These don't name
+// the Matcher's fields, so they would catch a mistake in the definitions that its own claims use.
+import ./bestrecent { Hit, Matcher, QueryId, Update, Weight }
+import ./core/term_index
+
+// A new query shows the next item just when the two share a term, and scores it by the terms that
+// were passed to `register` and `add`.
+pub fn first_list(
+  take matcher: Matcher<Text>,
+  wanted: [(Str, Weight)],
+  places: Size,
+  item: Text,
+  found: [(Str, Weight)],
+  expires: Moment,
+) -> List<Hit<Text>>? {
+  spec is_match = any a in wanted {
+    any b in found { a.0 == b.0 }
+  }
+
+  spec score = found.sum(b => wanted.sum(a => if a.0 == b.0 { Int(a.1) } else { 0 }) * b.1)
+
+  claim if is_match and places > 0 and expires > (old matcher).now {
+    result is some([hit])
+      and hit.item.value == item
+      and hit.score == score
+      and hit.expires == expires
+  } else {
+    result is some([])
+  }
+
+  query = matcher.register(wanted, places)
+  prove matcher.matches(query, found) == is_match
+  prove matcher.score(query, found) == score
+  spec earlier = matcher
+  _ = matcher.add(item, found, expires)
+  prove matcher.matches(query, found) == is_match
+  prove matcher.score(query, found) == score
+  spec shared = Frozen.of(item)
+  prove identical(shared.value, item)
+  prove matcher.has_taken_in(shared, found, expires, earlier)
+  prove matcher.has(query)
+    and matcher.places(query) == places
+    and matcher.now == earlier.now
+    and earlier.full_ranking(query).size == 0
+  prove matcher.full_ranking(query).size == if is_match and expires > matcher.now { 1 } else { 0 }
+  prove if is_match and expires > matcher.now {
+    matcher.full_ranking(query) is [hit]
+      and hit.item.value == item
+      and hit.score == score
+      and hit.expires == expires
+  } else {
+    matcher.full_ranking(query).size == 0
+  }
+
+  matcher.top(query)
+}
+
+// A list never shows an item that has expired.
+pub proof fn nothing_stale_is_shown(matcher: Matcher<Text>, query: QueryId) {
+  claim if matcher.top(query) is some(list) {
+    every hit in list { hit.expires > matcher.now }
+  }
+}
+
+// A copy of a list that's kept from the updates alone stays equal to the real one.
+pub fn copy_follows_add(
+  take matcher: Matcher<Text>,
+  query: QueryId,
+  item: Text,
+  terms: [(Str, Weight)],
+  expires: Moment,
+) -> Bool {
+  claim result
+  claim never panics except [bestrecent.next_number, term_index.add_product]
+
+  var list = matcher.top(query) else return true
+  updates = matcher.add(item, terms, expires)
+  if updates.first_where(update => update.query == query) is some(update) {
+    update.changes.replay(edit list)
+  }
+
+  matcher.top(query) == list
+}
+
+pub fn copy_follows_advance(take matcher: Matcher<Text>, query: QueryId, now: Moment) -> Bool {
+  claim result
+  claim never panics
+
+  var list = matcher.top(query) else return true
+  updates = matcher.advance(now) catch _ { List<Update<Text>>() }
+  if updates.first_where(update => update.query == query) is some(update) {
+    update.changes.replay(edit list)
+  }
+
+  matcher.top(query) == list
+}
