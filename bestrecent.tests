@@ -68,3 +68,22 @@ test "an unregistered query is forgotten, and its id isn't reused" {
   expect matcher.register([("tide", 1)], 5) != query
   expect matcher.top(query) is none and matcher.retained(query) is none
 }
+
+test "a refused advance says what time it is, and what time was asked for" {
+  var matcher = Matcher<Text>.new(at(10)), message = ""
+  _ = matcher.advance(at(9)) catch e { message = "{e}" }
+  expect message == "the clock can't go back from {at(10)} to {at(9)}"
+}
+
+test "a query may have no terms, an empty term, no places or the most places" {
+  var matcher = Matcher<Text>.new(at(0))
+  termless = matcher.register([], 5)
+  placeless = matcher.register([("", 1)], 0)
+  endless = matcher.register([("", 1)], 1 << 56)
+  expect matcher.add("termless", [], at(60)).is_empty()
+  expect matcher.add("blank", [("", -1)], at(60)).map(update => update.query) == [endless]
+  expect listed(matcher, endless) == ["blank"]
+  expect matcher.retained(termless) == 0 and matcher.retained(placeless) == 0
+  for query in [termless, placeless, endless] { expect matcher.unregister(query) }
+  expect matcher.next_expiry() is none
+}
