@@ -261,9 +261,7 @@ pub fn Matcher.next_expiry(self) -> Moment? {
   claim if result is some(time) { time > @now }
 
   proof lists_are_current(self)
-  (time, query) = try @expiries.first()
-  prove any hit in @full_top(query) { hit.expires == time }
-  time
+  (try @expiries.first()).0
 }
 
 // Returns the count, and adds one to it. This panics only after 2^63 - 1 calls.

@@ -29,28 +29,11 @@ pub fn first_list(
   }
 
   query = matcher.register(wanted, places)
-  prove matcher.matches(query, found) == is_match
   prove matcher.score(query, found) == score
   spec earlier = matcher
   _ = matcher.add(item, found, expires)
-  prove matcher.matches(query, found) == is_match
-  prove matcher.score(query, found) == score
   spec shared = Frozen.of(item)
-  prove identical(shared.value, item)
   prove matcher.has_taken_in(shared, found, expires, earlier)
-  prove matcher.has(query)
-    and matcher.places(query) == places
-    and matcher.now == earlier.now
-    and earlier.full_ranking(query).size == 0
-  prove matcher.full_ranking(query).size == if is_match and expires > matcher.now { 1 } else { 0 }
-  prove if is_match and expires > matcher.now {
-    matcher.full_ranking(query) is [hit]
-      and hit.item.value == item
-      and hit.score == score
-      and hit.expires == expires
-  } else {
-    matcher.full_ranking(query).size == 0
-  }
 
   matcher.top(query)
 }

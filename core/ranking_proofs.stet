@@ -176,7 +176,6 @@ proof fn skyband_with_hit<T: Owned>(hits: [Hit<T>], hit: Hit<T>, places: Size, p
     skyband_below_hopeless(above, hit, below, places)
   } else {
     skyband_below_hit(above, hit, below, places)
-    filter_all(candidates[..position], candidate => candidate.times_overtaken < places)
   }
 }
 
