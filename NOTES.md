@@ -15,6 +15,9 @@ SPEC.md leaves these open. Each line gives what the package does today.
 4. Replaying the reported changes reproduces every list exactly.
 5. Only real changes are reported, and a list that didn't change isn't mentioned.
 6. An arrival is scored only for the queries that share a term with it.
+7. A query keeps the terms that it was registered with.
+8. Updates come in order of registration, and each kind of change in order of position, with no repeats.
+9. `next_expiry` is exactly when `advance` would next change a list.
 
 ## Other rules
 - Terms are compared byte for byte. The caller splits text into terms, and folds their case.
