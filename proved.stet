@@ -65,12 +65,13 @@ pub fn copy_follows_add(
   matcher.top(query) == list
 }
 
-pub fn copy_follows_advance(take matcher: Matcher<Text>, query: QueryId, now: Moment) -> Bool {
+// This one has items of Int, so that `replay` is proved for both types.
+pub fn copy_follows_advance(take matcher: Matcher<Int>, query: QueryId, now: Moment) -> Bool {
   claim result
   claim never panics
 
   var list = matcher.top(query) else return true
-  updates = matcher.advance(now) catch _ { List<Update<Text>>() }
+  updates = matcher.advance(now) catch _ { List<Update<Int>>() }
   if updates.first_where(update => update.query == query) is some(update) {
     update.changes.replay(edit list)
   }

@@ -1,5 +1,4 @@
 // Finds the queries that share a term with an item, and scores the item for each of them.
-import cost
 import ./hits { Score }
 
 // Queries are numbered in their order of registration.
@@ -61,15 +60,18 @@ pub fn TermIndex.remove(edit self, query: QueryId) {
 pub fn TermIndex.scores(self, terms: [(Str, Weight)]) -> Map<QueryId, Score> {
   claim every query: QueryId { result.has(query) == @matches(query, terms) }
   claim every query, score in result { score == @score(query, terms) }
-  claim cost.steps() <= @search_steps(terms)
+  claim add_product.calls.size == @shared_terms(terms)
 
   var scores = Map<QueryId, Score>()
   for at, (term, item_weight) in terms {
+    invariant add_product.calls.size == @shared_terms(terms[..at])
     invariant every other: QueryId { scores.has(other) == @matches(other, terms[..at]) }
     invariant every other: QueryId { (scores.get(other) else 0) == @score(other, terms[..at]) }
 
+    prove @shared_terms(terms[..=at]) <= @shared_terms(terms)
     weights = @weights_by_term.get(term) else continue
     for query, query_weight in weights {
+      invariant add_product.calls.size + _rest.size() == @shared_terms(terms[..=at])
       invariant every other: QueryId {
         scores.has(other)
           == (@matches(other, terms[..at]) or (weights.has(other) and not _rest.has(other)))
@@ -128,9 +130,9 @@ pub spec fn TermIndex.score(self, query: QueryId, terms: [(Str, Weight)]) -> Int
   terms.sum(((term, item_weight)) => @weight(query, term) * item_weight)
 }
 
-// A search may read each of an item's terms, and take one step for each query that has that term.
-pub spec fn TermIndex.search_steps(self, terms: [(Str, Weight)]) -> Int {
-  terms.sum(((term, _)) => 2 + term.size + (@weights_by_term.get(term)?.size else 0))
+// Counts each of an item's terms once for each query that has it.
+pub spec fn TermIndex.shared_terms(self, terms: [(Str, Weight)]) -> Int {
+  terms.sum(((term, _)) => @weights_by_term.get(term)?.size else 0)
 }
 
 // Whether the query has the same terms in both indexes, with the same weights.
