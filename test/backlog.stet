@@ -1,0 +1,70 @@
+// Checks that `add` and `advance` stay quick however many items wait below a list, whatever their
+// scores, their expiry times and the order that they come in.
+import bestrecent { Matcher, Weight }
+import random
+
+const few = 2_000
+const many = 64_000
+
+// Visiting every retained item makes each call about 32 times as slow with many as with few.
+const allowed_slowdown = 8
+
+// What an item gains in score for each second longer that it lives.
+table Scores | slope: Int {
+  falling    | -1
+  tied       | 0
+  rising     | 1
+}
+
+type Order = oldest_first | newest_first | shuffled
+
+// With some jitter in their expiry times, items also overtake others, or arrive with no hope.
+data Load { scores: Scores, order: Order, jitter: Size }
+
+// Adds the items, and then advances from one expiry to the next until they're all gone.
+fn time_once(load: Load, items: Size) -> Duration {
+  var rng = random.new(1), numbers = List.filled_by(items, n => n)
+  match load.order {
+    :oldest_first => {}
+    :newest_first => numbers.reverse()
+    :shuffled => rng.shuffle(edit numbers)
+  }
+
+  var matcher = Matcher<Int>.new(Moment.epoch())
+  _ = matcher.register([("tide", 1)], places: 5)
+  start = Clock.monotonic()
+  for n in numbers {
+    expires = matcher.now + 1s * (1 + n + rng.below(1 + load.jitter))
+    _ = matcher.add(n, [("tide", Weight(n * load.scores.slope))], expires)
+  }
+
+  while matcher.next_expiry() is some(due) {
+    _ = matcher.advance(due) catch _ { panic("the next expiry is in the future") }
+  }
+
+  Clock.monotonic() - start
+}
+
+// Returns the best of a few rounds, so that a busy machine doesn't fail the test.
+fn time_per_thousand(load: Load, items: Size) -> Duration {
+  var best = 24h
+  for _ in 0..3 { best = min(best, time_once(load, items)) }
+  best * 1000 / items
+}
+
+fn main() -> u8 {
+  var failures = 0
+  for scores in Scores.all {
+    for order in Order.all {
+      for jitter in [0, 16] {
+        load = Load { scores, order, jitter }
+        short = time_per_thousand(load, few)
+        long = time_per_thousand(load, many)
+        Console.print("{load}: {short} for 1,000 items of {few}, and {long} of {many}")
+        if long > short * allowed_slowdown { failures += 1 }
+      }
+    }
+  }
+
+  if failures == 0 { 0 } else { 1 }
+}
