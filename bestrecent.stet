@@ -199,9 +199,11 @@ pub fn Matcher.advance(edit self, now: Moment) -> List<Update<T>> fails ClockWen
 
     proof schedule.is_no_larger_than(@expiries, SpecMap.of(@rankings).keys())
     spec earlier = @rankings
+    prove earlier.has(query) and not earlier[query].is_current(now)
     edit list = @rankings[query]
     update = Update { query, changes: list.expire(now) }
     @expiries.move(query, from: due, to: list.next_expiry())
+    prove @rankings[query].is_current(now)
     proof one_more_is_reported(updates, update, old @rankings, earlier, @rankings)
     updates.push(update)
   }

@@ -3,29 +3,33 @@
 // A hit is overtaken by each hit that outranks it and lives at least as long. Once that has
 // happened as many times as the list has places, it can never place, and is discarded. What's left
 // is known as the k-skyband.
+import ./blocks { Candidate, overtaken }
+import ./candidates { Candidates, inserted }
 import ./changes { Changes }
 import ./hits { Hit, is_better, is_ranked }
 
 part ranking_proofs
 
-type Candidate<T: Owned> { hit: Hit<T>, times_overtaken: Size }
-
 pub type Ranking<T: Owned> {
   pub readonly places: Size,
 
   // These are in order of rank, so the first of them are the list.
-  candidates: List<Candidate<T>>,
+  candidates: Candidates<T>,
+
+  // When the first hit in the list expires. Every arrival asks, so it's kept.
+  due_at: Moment?,
 
   // The full ranking of every unexpired hit that was offered, which only the claims keep.
   pub readonly full: ProofOnly<List<Hit<T>>>,
 }
   claim is_ranked(@full)
-  claim identical(@candidates, skyband([], @full, @places))
+  claim identical(@candidates.all(), skyband([], @full, @places))
+  claim @due_at == @due()
 
 pub fn Ranking.new(places: Size) -> Ranking<T> {
   claim result.places == places and result.full.size == 0
 
-  Ranking { places, candidates: [], full: proof_only([]) }
+  Ranking { places, candidates: Candidates.new(), due_at: none, full: proof_only([]) }
 }
 
 // Returns the list, best first.
@@ -33,7 +37,7 @@ pub fn Ranking.top(self) -> List<Hit<T>> {
   claim identical(result, @full_top())
 
   proof skyband_starts_with_top(@full, @places)
-  @candidates.first_items(@places).map(candidate => candidate.hit)
+  @candidates.best(@places)
 }
 
 // Returns how many hits are retained, including those in the list.
@@ -41,16 +45,15 @@ pub fn Ranking.retained(self) -> Size {
   claim result == contenders(@full, @places).size
 
   proof retains_just_the_contenders(self)
-  @candidates.size
+  @candidates.size()
 }
 
-// Returns the time at which a retained hit next expires.
+// Returns the time at which a retained hit next expires. That's always one in the list, since a
+// candidate below it outlives one of those, or it would be gone.
 pub fn Ranking.next_expiry(self) -> Moment? {
   claim result == @due()
 
-  // Only the list is searched. A candidate below it outlives one of those, or it would be gone.
-  proof skyband_starts_with_top(@full, @places)
-  @candidates.first_items(@places).min_by(candidate => candidate.hit.expires)?.hit.expires
+  @due_at
 }
 
 // Takes in a new hit, and discards those that can no longer place. Returns none if the list stays
@@ -68,52 +71,20 @@ pub fn Ranking.offer(edit self, take hit: Hit<T>) -> Changes<T>? {
     identical(@full_top(), (old self).full_top())
   }
 
-  position = @candidates.partition_point(candidate => candidate.hit.outranks(hit))
+  position = @candidates.position_of(hit)
   before = if position < @places { some(@top()) } else { none }
 
   proof skyband_with_hit(@full, hit, @places, position)
   proof skyband_starts_with_top(@full, @places)
   @full = proof_only(with_hit(@full, hit))
-  insert(edit @candidates, position, hit, @places)
+  @candidates.insert(position, hit, @places)
   proof skyband_starts_with_top(@full, @places)
-  Changes.between(try before, @top())
-}
 
-fn insert<T: Owned>(
-  edit candidates: List<Candidate<T>>,
-  position: Size,
-  take hit: Hit<T>,
-  places: Size,
-) {
-  require position <= candidates.size
-  proved require every candidate in candidates { candidate.times_overtaken < places }
-  claim identical(candidates, inserted(old candidates, position, old hit, places))
-  claim if every candidate in old candidates { candidate.times_overtaken < places } {
-    candidates.size >= position and identical(candidates[..position], (old candidates)[..position])
-  }
-
-  times_overtaken = candidates[..position].count(better => better.hit.expires >= hit.expires)
-  if times_overtaken >= places { return }
-
-  spec above = candidates[..position] + [Candidate { hit, times_overtaken }]
-  spec below = candidates[position..].map(candidate => challenged(candidate, hit.expires))
-  overtake(edit candidates[position..], hit.expires)
-  candidates.insert(position, Candidate { hit, times_overtaken })
-  prove identical(candidates, above + below)
-  proof if every candidate in above { candidate.times_overtaken < places } {
-    filter_all(above, candidate => candidate.times_overtaken < places)
-  }
-
-  candidates.retain(candidate => candidate.times_overtaken < places)
-}
-
-fn overtake<T: Owned>(edit worse: [Candidate<T>], expires: Moment) {
-  proved require every candidate in worse { candidate.times_overtaken < 1 << 56 }
-  claim identical(worse, (old worse).map(candidate => challenged(candidate, expires)))
-
-  for edit candidate in worse {
-    if candidate.hit.expires <= expires { candidate.times_overtaken += 1 }
-  }
+  old_list = try before
+  after = @candidates.best(@places)
+  prove identical(after, @full[..min(@places, @full.size)])
+  @due_at = first_to_expire(after)
+  Changes.between(old_list, after)
 }
 
 // Drops the hits that have expired. No count changes, since a hit never expires before one that it
@@ -126,14 +97,24 @@ pub fn Ranking.expire(edit self, now: Moment) -> Changes<T> {
   before = @top()
   proof skyband_of_unexpired(@full, now, @places)
   @full = proof_only(unexpired(@full, now))
-  @candidates.retain(candidate => candidate.hit.expires > now)
-  Changes.between(before, @top())
+  @candidates.expire(now)
+  proof skyband_starts_with_top(@full, @places)
+  after = @candidates.best(@places)
+  prove identical(after, @full[..min(@places, @full.size)])
+  @due_at = first_to_expire(after)
+  Changes.between(before, after)
+}
+
+fn first_to_expire<T: Owned>(hits: [Hit<T>]) -> Moment? {
+  claim result == earliest_expiry(hits)
+
+  hits.min_by(hit => hit.expires)?.expires
 }
 
 // A Ranking retains the hits that could place, and no others.
 pub proof fn retains_just_the_contenders<T: Owned>(ranking: Ranking<T>) {
   claim identical(
-    ranking.candidates.map(each => each.hit),
+    ranking.candidates.all().map(each => each.hit),
     contenders(ranking.full, ranking.places),
   )
 

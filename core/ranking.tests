@@ -65,7 +65,8 @@ test "it retains exactly the hits that would place if no more came" (
       for hit in left.first_items(places) { will_place.add(hit.id) }
     }
 
-    expect ranking.candidates.map(each => each.hit) == alive.filter(hit => will_place.has(hit.id))
-    expect ranking.next_expiry() == ranking.candidates.map(each => each.hit.expires).min()
+    retained = ranking.candidates.best(steps.size)
+    expect retained == alive.filter(hit => will_place.has(hit.id))
+    expect ranking.next_expiry() == retained.map(hit => hit.expires).min()
   }
 }

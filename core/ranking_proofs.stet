@@ -18,37 +18,6 @@ spec fn skyband<T: Owned>(above: [Hit<T>], hits: [Hit<T>], places: Size) -> [Can
   skyband(above, better, places) + [Candidate { hit, times_overtaken }]
 }
 
-// The candidates that are left after a better hit arrives.
-spec fn overtaken<T: Owned>(
-  worse: [Candidate<T>],
-  expires: Moment,
-  places: Size,
-) -> [Candidate<T>] {
-  worse
-    .map(candidate => challenged(candidate, expires))
-    .filter(candidate => candidate.times_overtaken < places)
-}
-
-spec fn challenged<T: Owned>(candidate: Candidate<T>, expires: Moment) -> Candidate<T> {
-  if candidate.hit.expires > expires or candidate.times_overtaken >= 1 << 56 { return candidate }
-  Candidate { ..candidate, times_overtaken: candidate.times_overtaken + 1 }
-}
-
-spec fn inserted<T: Owned>(
-  candidates: [Candidate<T>],
-  position: Int,
-  hit: Hit<T>,
-  places: Size,
-) -> [Candidate<T>] {
-  require 0 <= position <= candidates.size
-
-  times_overtaken = candidates[..position].count(better => better.hit.expires >= hit.expires)
-  if times_overtaken >= places { return candidates }
-  candidates[..position].filter(candidate => candidate.times_overtaken < places)
-    + [Candidate { hit, times_overtaken }]
-    + overtaken(candidates[position..], hit.expires, places)
-}
-
 proof fn skyband_starts_with_top<T: Owned>(hits: [Hit<T>], places: Size) {
   claim min(places, skyband([], hits, places).size) == min(places, hits.size)
   claim every i in 0..min(places, hits.size) {
@@ -235,7 +204,7 @@ pub proof fn stale_hits_do_not_matter<T: Owned>(ranking: Ranking<T>, now: Moment
 
   skyband_outlives_top(ranking.full, now, ranking.places)
   skyband_of_unexpired(ranking.full, now, ranking.places)
-  filter_all(ranking.candidates, candidate => candidate.hit.expires > now)
+  filter_all(ranking.candidates.all(), candidate => candidate.hit.expires > now)
   skyband_starts_with_top(ranking.full, ranking.places)
   skyband_starts_with_top(alive, ranking.places)
   skyband_is_contenders(ranking.full, ranking.full.size, ranking.places)

@@ -1,0 +1,138 @@
+// A short run of a query's retained hits. It knows the range of their expiry times, so a call that
+// can't affect any of them returns without reading them.
+import ./hits { Hit }
+
+pub data Candidate<T: Owned> { hit: Hit<T>, times_overtaken: Size }
+
+// A wider range would give the same answers, but more slowly, so each change works it out again.
+pub type Block<T: Owned> {
+  pub readonly candidates: List<Candidate<T>>,
+  earliest: Moment,
+  latest: Moment,
+}
+  claim every candidate in @candidates { @earliest <= candidate.hit.expires <= @latest }
+
+// The range of an empty block means nothing.
+pub fn Block.of(take candidates: List<Candidate<T>>) -> Block<T> {
+  claim identical(result.candidates, old candidates)
+
+  var earliest = candidates.first()?.hit.expires else Moment.epoch(), latest = earliest
+  for candidate in candidates {
+    earliest = min(earliest, candidate.hit.expires)
+    latest = max(latest, candidate.hit.expires)
+  }
+
+  Block { candidates, earliest, latest }
+}
+
+// Counts the hits before `end` that live at least until `time`.
+pub fn Block.count_lasting(self, end: Size, time: Moment) -> Size {
+  require end <= @candidates.size
+  claim result == lasting_in(@candidates[..end], time)
+
+  if @latest < time { return 0 }
+  @candidates[..end].count(candidate => candidate.hit.expires >= time)
+}
+
+// Counts a better hit against the candidates from `start` on, and discards those that can no longer
+// place.
+pub fn Block.overtake(edit self, start: Size, expires: Moment, places: Size) {
+  proved require start <= @candidates.size, are_hopeful(@candidates, places)
+  claim identical(
+    @candidates,
+    (old @candidates)[..start] + overtaken((old @candidates)[start..], expires, places),
+  )
+
+  if @earliest > expires {
+    proof none_is_overtaken(@candidates[start..], expires, places)
+    return
+  }
+
+  challenge(edit @candidates[start..], expires)
+  prove identical(
+    @candidates,
+    (old @candidates)[..start]
+      + (old @candidates)[start..].map(candidate => challenged(candidate, expires)),
+  )
+  proof filter_all((old @candidates)[..start], candidate => candidate.times_overtaken < places)
+  @candidates.retain(candidate => candidate.times_overtaken < places)
+  self = Block.of(replace(edit @candidates, []))
+}
+
+fn challenge<T: Owned>(edit worse: [Candidate<T>], expires: Moment) {
+  proved require every candidate in worse { candidate.times_overtaken < 1 << 56 }
+  claim identical(worse, (old worse).map(candidate => challenged(candidate, expires)))
+
+  for edit candidate in worse {
+    if candidate.hit.expires <= expires { candidate.times_overtaken += 1 }
+  }
+}
+
+pub fn Block.insert(edit self, offset: Size, take candidate: Candidate<T>) {
+  require offset <= @candidates.size
+  claim identical(
+    @candidates,
+    (old @candidates)[..offset] + [old candidate] + (old @candidates)[offset..],
+  )
+
+  @candidates.insert(offset, candidate)
+  self = Block.of(replace(edit @candidates, []))
+}
+
+// Drops the hits that expire at or before `now`.
+pub fn Block.expire(edit self, now: Moment) {
+  claim identical(@candidates, (old @candidates).filter(candidate => candidate.hit.expires > now))
+
+  if @earliest > now {
+    proof filter_all(@candidates, candidate => candidate.hit.expires > now)
+    return
+  }
+
+  @candidates.retain(candidate => candidate.hit.expires > now)
+  self = Block.of(replace(edit @candidates, []))
+}
+
+// Removes the second half, and returns it.
+pub fn Block.split(edit self) -> Block<T> {
+  claim identical(@candidates + result.candidates, old @candidates)
+  claim @candidates.size == (old @candidates).size / 2
+
+  second_half = @candidates.split_off(@candidates.size / 2)
+  self = Block.of(replace(edit @candidates, []))
+  Block.of(second_half)
+}
+
+// The claims are written in terms of these definitions.
+
+// Whether each of them could still place.
+pub spec fn are_hopeful<T: Owned>(candidates: [Candidate<T>], places: Size) -> Bool {
+  every candidate in candidates { candidate.times_overtaken < places }
+}
+
+// Counts the candidates that live at least until `time`.
+pub spec fn lasting_in<T: Owned>(candidates: [Candidate<T>], time: Moment) -> Int {
+  candidates.count(candidate => candidate.hit.expires >= time)
+}
+
+// The candidates that are left after a better hit arrives.
+pub spec fn overtaken<T: Owned>(
+  worse: [Candidate<T>],
+  expires: Moment,
+  places: Size,
+) -> [Candidate<T>] {
+  worse
+    .map(candidate => challenged(candidate, expires))
+    .filter(candidate => candidate.times_overtaken < places)
+}
+
+spec fn challenged<T: Owned>(candidate: Candidate<T>, expires: Moment) -> Candidate<T> {
+  if candidate.hit.expires > expires or candidate.times_overtaken >= 1 << 56 { return candidate }
+  Candidate { ..candidate, times_overtaken: candidate.times_overtaken + 1 }
+}
+
+proof fn none_is_overtaken<T: Owned>(worse: [Candidate<T>], expires: Moment, places: Size) {
+  require are_hopeful(worse, places), every candidate in worse { candidate.hit.expires > expires }
+  claim identical(overtaken(worse, expires, places), worse)
+
+  if worse.size > 0 { none_is_overtaken(worse[..worse.size - 1], expires, places) }
+}

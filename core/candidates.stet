@@ -1,0 +1,228 @@
+// The hits that one query retains, in order of rank.
+//
+// There's no limit to how many can be waiting for their turn, so they're kept in short blocks, and
+// a call looks inside only those that matter to it.
+import ./blocks { Block, Candidate, are_hopeful, lasting_in, overtaken }
+import ./hits { Hit, is_better }
+
+part candidates_proofs
+
+// A call reads a few blocks in full and only the range of the others, so this balances the two.
+const block_limit = 256
+
+pub type Candidates<T: Owned> { blocks: List<Block<T>> }
+  claim every block in @blocks { 1 <= block.candidates.size <= block_limit }
+
+pub fn Candidates.new() -> Candidates<T> {
+  claim result.all().size == 0
+
+  Candidates { blocks: [] }
+}
+
+pub fn Candidates.size(self) -> Size {
+  claim result == @all().size
+
+  proof size_of_joined(@blocks)
+  @blocks.sum(block => block.candidates.size)
+}
+
+// Returns the best `count` hits, or all of them if there are fewer.
+pub fn Candidates.best(self, count: Size) -> List<Hit<T>> {
+  claim identical(result, first_hits(@all(), count))
+
+  var best = List<Hit<T>>()
+  for at, block in @blocks {
+    invariant identical(best, first_hits(joined(@blocks[..at]), count))
+
+    proof joined_around(@blocks, at)
+    if best.size == count { break }
+    best.append(block.candidates.first_items(count - best.size).map(candidate => candidate.hit))
+  }
+
+  best
+}
+
+// Returns where a new hit belongs.
+pub fn Candidates.position_of(self, hit: Hit<T>) -> Size {
+  claim result <= @all().size
+  claim result == 0 or is_better(@all()[result - 1].hit, hit)
+  claim result == @all().size or not is_better(@all()[result].hit, hit)
+
+  if @blocks.is_empty() { return 0 }
+
+  // It belongs in the last block that starts with a better hit, or else in the first.
+  at = @blocks[1..].partition_point(block => block.candidates[0].hit.outranks(hit))
+  proof joined_around(@blocks, at)
+  proof if at + 1 < @blocks.size { joined_around(@blocks[at + 1..], 0) }
+  proof size_of_joined(@blocks[..at])
+  @blocks[..at].sum(block => block.candidates.size)
+    + @blocks[at].candidates.partition_point(candidate => candidate.hit.outranks(hit))
+}
+
+// Adds a hit unless it's already been overtaken `places` times, and discards those that now have.
+pub fn Candidates.insert(edit self, position: Size, take hit: Hit<T>, places: Size) {
+  proved require position <= @all().size
+  proved require are_hopeful(@all(), places)
+  claim identical(@all(), inserted((old self).all(), position, old hit, places))
+
+  expires = hit.expires
+  if @blocks.is_empty() {
+    if places > 0 {
+      @blocks = [Block.of([Candidate { hit, times_overtaken: 0 }])]
+    }
+
+    return
+  }
+
+  // Find the block that holds the position, and count the overtakers on the way.
+  var at = 0, offset = position, times_overtaken = 0
+  while offset > @blocks[at].candidates.size {
+    invariant 0 <= at < @blocks.size and offset >= 0
+    invariant position == joined(@blocks[..at]).size + offset
+    invariant times_overtaken == lasting_in(joined(@blocks[..at]), expires)
+    invariant at == 0 or times_overtaken < places
+
+    proof joined_around(@blocks, at)
+    proof lasting_grows(@all(), joined(@blocks[..=at]).size, position, expires)
+    times_overtaken += @blocks[at].count_lasting(@blocks[at].candidates.size, expires)
+    if times_overtaken >= places { return }
+    offset -= @blocks[at].candidates.size
+    at += 1
+  }
+
+  proof joined_around(@blocks, at)
+  prove identical(@all()[..position], joined(@blocks[..at]) + @blocks[at].candidates[..offset])
+  prove identical(@all()[position..], @blocks[at].candidates[offset..] + joined(@blocks[at + 1..]))
+  times_overtaken += @blocks[at].count_lasting(offset, expires)
+  if times_overtaken >= places { return }
+
+  proof each_block_is_hopeful(@blocks, places)
+  insert_at(edit @blocks, at, offset, Candidate { hit, times_overtaken }, places)
+  split_if_full(edit @blocks, at)
+  drop_empty(edit @blocks)
+}
+
+// Drops the hits that expire at or before `now`.
+pub fn Candidates.expire(edit self, now: Moment) {
+  claim identical(@all(), (old self).all().filter(candidate => candidate.hit.expires > now))
+
+  for edit block in @blocks { block.expire(now) }
+  proof expired_by_blocks(old @blocks, @blocks, now)
+  drop_empty(edit @blocks)
+}
+
+// Puts a candidate in a block, and counts it against all those below it. This may leave that block
+// too full, and later ones empty.
+fn insert_at<T: Owned>(
+  edit blocks: [Block<T>],
+  at: Size,
+  offset: Size,
+  take candidate: Candidate<T>,
+  places: Size,
+) {
+  proved require at < blocks.size, offset <= blocks[at].candidates.size
+  proved require every block in blocks { are_hopeful(block.candidates, places) }
+  claim identical(
+    joined(blocks),
+    joined((old blocks)[..at])
+      + (old blocks)[at].candidates[..offset]
+      + [old candidate]
+      + overtaken(
+        (old blocks)[at].candidates[offset..] + joined((old blocks)[at + 1..]),
+        (old candidate).hit.expires,
+        places,
+      ),
+  )
+  claim every i in 0..blocks.size {
+    blocks[i].candidates.size <= (old blocks)[i].candidates.size + Int(i == at)
+  }
+
+  expires = candidate.hit.expires
+  overtake_all(edit blocks[at + 1..], expires, places)
+  spec below = blocks[at + 1..]
+  blocks[at].overtake(offset, expires, places)
+  blocks[at].insert(offset, candidate)
+  prove identical(blocks[..at], (old blocks)[..at])
+  prove identical(blocks[at + 1..], below)
+  proof joined_around(blocks, at)
+  proof overtaken_join(
+    (old blocks)[at].candidates[offset..],
+    joined((old blocks)[at + 1..]),
+    expires,
+    places,
+  )
+}
+
+fn overtake_all<T: Owned>(edit blocks: [Block<T>], expires: Moment, places: Size) {
+  proved require every block in blocks { are_hopeful(block.candidates, places) }
+  claim identical(joined(blocks), overtaken(joined(old blocks), expires, places))
+  claim every i in 0..blocks.size { blocks[i].candidates.size <= (old blocks)[i].candidates.size }
+
+  for at in 0..blocks.size {
+    invariant every i in 0..at {
+      identical(blocks[i].candidates, overtaken((old blocks)[i].candidates, expires, places))
+    }
+
+    invariant every i in at..blocks.size { identical(blocks[i], (old blocks)[i]) }
+
+    blocks[at].overtake(0, expires, places)
+  }
+
+  proof overtaken_by_blocks(old blocks, blocks, expires, places)
+}
+
+fn split_if_full<T: Owned>(edit blocks: List<Block<T>>, at: Size) {
+  proved require at < blocks.size
+  proved require every i in 0..blocks.size {
+    blocks[i].candidates.size <= block_limit + Int(i == at)
+  }
+
+  claim identical(joined(blocks), joined(old blocks))
+  claim every block in blocks { block.candidates.size <= block_limit }
+
+  if blocks[at].candidates.size <= block_limit { return }
+  second_half = blocks[at].split()
+  blocks.insert(at + 1, second_half)
+  prove identical(blocks[..at], (old blocks)[..at])
+  prove identical(blocks[at + 2..], (old blocks)[at + 1..])
+  proof joined_around(old blocks, at)
+  proof joined_around(blocks, at)
+  proof joined_around(blocks, at + 1)
+}
+
+fn drop_empty<T: Owned>(edit blocks: List<Block<T>>) {
+  proved require every block in blocks { block.candidates.size <= block_limit }
+  claim identical(joined(blocks), joined(old blocks))
+  claim every block in blocks { 1 <= block.candidates.size <= block_limit }
+
+  proof empty_blocks_add_nothing(blocks)
+  blocks.retain(block => block.candidates.size > 0)
+}
+
+// The claims are written in terms of these definitions.
+
+pub spec fn Candidates.all(self) -> [Candidate<T>] { joined(@blocks) }
+
+spec fn joined<T: Owned>(blocks: [Block<T>]) -> [Candidate<T>] {
+  last = blocks.last() else return []
+  joined(blocks[..blocks.size - 1]) + last.candidates
+}
+
+spec fn first_hits<T: Owned>(candidates: [Candidate<T>], count: Size) -> [Hit<T>] {
+  candidates[..min(count, candidates.size)].map(candidate => candidate.hit)
+}
+
+pub spec fn inserted<T: Owned>(
+  candidates: [Candidate<T>],
+  position: Int,
+  hit: Hit<T>,
+  places: Size,
+) -> [Candidate<T>] {
+  require 0 <= position <= candidates.size
+
+  times_overtaken = candidates[..position].count(better => better.hit.expires >= hit.expires)
+  if times_overtaken >= places { return candidates }
+  candidates[..position]
+    + [Candidate { hit, times_overtaken }]
+    + overtaken(candidates[position..], hit.expires, places)
+}

@@ -1,0 +1,67 @@
+import random
+import ./hits { ItemId }
+
+fn at(seconds: Int) -> Moment { Moment.from_seconds(seconds) }
+
+// Does to one plain list what `Candidates.insert` does to its blocks.
+fn insert_plainly(edit list: List<Candidate<Int>>, hit: Hit<Int>, places: Size) {
+  position = list.count(candidate => candidate.hit.outranks(hit))
+  times_overtaken = list[..position].count(better => better.hit.expires >= hit.expires)
+  if times_overtaken >= places { return }
+  for edit worse in list[position..] {
+    if worse.hit.expires <= hit.expires { worse.times_overtaken += 1 }
+  }
+
+  list.insert(position, Candidate { hit, times_overtaken })
+  list.retain(candidate => candidate.times_overtaken < places)
+}
+
+// Lower scores mostly live longer, so many hits are retained. Now and then one overtakes hundreds
+// of them, or has been overtaken by hits that are far above it.
+fn random_hit(edit rng: random.Rng, id: Int) -> Hit<Int> {
+  step = rng.below(4000)
+  spread = if rng.below(150) == 0 { 2000 } else { 3 }
+  expires = at(step + rng.below(2 * spread) - spread)
+  Hit { id: ItemId(id), score: -step / 2, expires, item: Frozen.of(id) }
+}
+
+test "blocks that fill, split and empty hold just what one plain list would" {
+  places = each(4, 12, 300)
+  var rng = random.new(each(0..2)), candidates = Candidates<Int>.new()
+  var list = List<Candidate<Int>>(), most_blocks = 0
+  for id in 0..2000 {
+    if id >= 1500 and id % 10 == 0 {
+      now = at((id - 1500) * 9)
+      candidates.expire(now)
+      list.retain(candidate => candidate.hit.expires > now)
+    } else {
+      hit = random_hit(edit rng, id)
+      candidates.insert(candidates.position_of(hit), hit, places)
+      insert_plainly(edit list, hit, places)
+    }
+
+    most_blocks = max(most_blocks, candidates.blocks.size)
+    expect candidates.size() == list.size
+    if id % 10 == 0 {
+      expect candidates.blocks.flat_map(block => copy block.candidates) == list
+      expect candidates.best(places) == list.first_items(places).map(candidate => candidate.hit)
+    }
+  }
+
+  expect most_blocks >= 3
+}
+
+test "one hit can empty every block" {
+  var candidates = Candidates<Int>.new()
+  for id in 0..1000 {
+    hit = Hit<Int> { id: ItemId(id), score: -id, expires: at(id), item: Frozen.of(id) }
+    candidates.insert(candidates.position_of(hit), hit, places: 1)
+  }
+
+  expect candidates.size() == 1000
+  best = Hit<Int> { id: ItemId(1000), score: 0, expires: at(999), item: Frozen.of(1000) }
+  candidates.insert(candidates.position_of(best), best, places: 1)
+  expect candidates.best(1000) == [best] and candidates.blocks.size == 1
+  candidates.expire(at(999))
+  expect candidates.blocks.is_empty()
+}

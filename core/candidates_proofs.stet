@@ -1,0 +1,98 @@
+// Why working on one block at a time gives the same result as working on one long list.
+part of candidates
+
+proof fn joined_join<T: Owned>(first: [Block<T>], second: [Block<T>]) {
+  claim identical(joined(first + second), joined(first) + joined(second))
+
+  if second.size > 0 { joined_join(first, second[..second.size - 1]) }
+}
+
+proof fn joined_around<T: Owned>(blocks: [Block<T>], at: Int) {
+  require 0 <= at < blocks.size
+  claim identical(joined(blocks[..at + 1]), joined(blocks[..at]) + blocks[at].candidates)
+  claim identical(joined(blocks), joined(blocks[..at + 1]) + joined(blocks[at + 1..]))
+
+  joined_join(blocks[..at + 1], blocks[at + 1..])
+}
+
+proof fn size_of_joined<T: Owned>(blocks: [Block<T>]) {
+  require every block in blocks { block.candidates.size <= block_limit }
+  claim joined(blocks).size == blocks.sum(block => block.candidates.size)
+  claim joined(blocks).size <= blocks.size * block_limit
+
+  if blocks.size > 0 { size_of_joined(blocks[..blocks.size - 1]) }
+}
+
+proof fn each_block_is_hopeful<T: Owned>(blocks: [Block<T>], places: Size) {
+  require are_hopeful(joined(blocks), places)
+  claim every block in blocks { are_hopeful(block.candidates, places) }
+
+  if blocks.size > 0 { each_block_is_hopeful(blocks[..blocks.size - 1], places) }
+}
+
+proof fn empty_blocks_add_nothing<T: Owned>(blocks: [Block<T>]) {
+  claim identical(joined(blocks.filter(block => block.candidates.size > 0)), joined(blocks))
+
+  if blocks.size > 0 { empty_blocks_add_nothing(blocks[..blocks.size - 1]) }
+}
+
+proof fn lasting_grows<T: Owned>(
+  candidates: [Candidate<T>],
+  end: Int,
+  later_end: Int,
+  time: Moment,
+) {
+  require 0 <= end <= later_end <= candidates.size
+  claim lasting_in(candidates[..end], time) <= lasting_in(candidates[..later_end], time)
+
+  count_join(
+    candidates[..end],
+    candidates[end..later_end],
+    candidate => candidate.hit.expires >= time,
+  )
+}
+
+proof fn overtaken_join<T: Owned>(
+  first: [Candidate<T>],
+  second: [Candidate<T>],
+  expires: Moment,
+  places: Size,
+) {
+  claim identical(
+    overtaken(first + second, expires, places),
+    overtaken(first, expires, places) + overtaken(second, expires, places),
+  )
+}
+
+proof fn overtaken_by_blocks<T: Owned>(
+  before: [Block<T>],
+  after: [Block<T>],
+  expires: Moment,
+  places: Size,
+) {
+  require before.size == after.size
+  require every i in 0..after.size {
+    identical(after[i].candidates, overtaken(before[i].candidates, expires, places))
+  }
+
+  claim identical(joined(after), overtaken(joined(before), expires, places))
+
+  if before.size > 0 {
+    last = before.size - 1
+    overtaken_by_blocks(before[..last], after[..last], expires, places)
+    overtaken_join(joined(before[..last]), before[last].candidates, expires, places)
+  }
+}
+
+proof fn expired_by_blocks<T: Owned>(before: [Block<T>], after: [Block<T>], now: Moment) {
+  require before.size == after.size
+  require every i in 0..after.size {
+    identical(after[i].candidates, before[i].candidates.filter(each => each.hit.expires > now))
+  }
+
+  claim identical(joined(after), joined(before).filter(candidate => candidate.hit.expires > now))
+
+  if before.size > 0 {
+    expired_by_blocks(before[..before.size - 1], after[..after.size - 1], now)
+  }
+}
