@@ -43,10 +43,7 @@ pub fn Block.overtake(edit self, start: Size, expires: Moment, places: Size) {
     (old @candidates)[..start] + overtaken((old @candidates)[start..], expires, places),
   )
 
-  if @earliest > expires {
-    proof none_is_overtaken(@candidates[start..], expires, places)
-    return
-  }
+  if @earliest > expires { return }
 
   challenge(edit @candidates[start..], expires)
   prove identical(
@@ -54,7 +51,6 @@ pub fn Block.overtake(edit self, start: Size, expires: Moment, places: Size) {
     (old @candidates)[..start]
       + (old @candidates)[start..].map(candidate => challenged(candidate, expires)),
   )
-  proof filter_all((old @candidates)[..start], candidate => candidate.times_overtaken < places)
   @candidates.retain(candidate => candidate.times_overtaken < places)
   self = Block.of(replace(edit @candidates, []))
 }
@@ -83,10 +79,7 @@ pub fn Block.insert(edit self, offset: Size, take candidate: Candidate<T>) {
 pub fn Block.expire(edit self, now: Moment) {
   claim identical(@candidates, (old @candidates).filter(candidate => candidate.hit.expires > now))
 
-  if @earliest > now {
-    proof filter_all(@candidates, candidate => candidate.hit.expires > now)
-    return
-  }
+  if @earliest > now { return }
 
   @candidates.retain(candidate => candidate.hit.expires > now)
   self = Block.of(replace(edit @candidates, []))
@@ -128,11 +121,4 @@ pub spec fn overtaken<T: Owned>(
 spec fn challenged<T: Owned>(candidate: Candidate<T>, expires: Moment) -> Candidate<T> {
   if candidate.hit.expires > expires or candidate.times_overtaken >= 1 << 56 { return candidate }
   Candidate { ..candidate, times_overtaken: candidate.times_overtaken + 1 }
-}
-
-proof fn none_is_overtaken<T: Owned>(worse: [Candidate<T>], expires: Moment, places: Size) {
-  require are_hopeful(worse, places), every candidate in worse { candidate.hit.expires > expires }
-  claim identical(overtaken(worse, expires, places), worse)
-
-  if worse.size > 0 { none_is_overtaken(worse[..worse.size - 1], expires, places) }
 }

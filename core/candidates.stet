@@ -31,10 +31,7 @@ pub fn Candidates.best(self, count: Size) -> List<Hit<T>> {
   claim identical(result, first_hits(@all(), count))
 
   var best = List<Hit<T>>()
-  for at, block in @blocks {
-    invariant identical(best, first_hits(joined(@blocks[..at]), count))
-
-    proof joined_around(@blocks, at)
+  for block in @blocks {
     if best.size == count { break }
     best.append(block.candidates.first_items(count - best.size).map(candidate => candidate.hit))
   }
@@ -77,7 +74,6 @@ pub fn Candidates.insert(edit self, position: Size, take hit: Hit<T>, places: Si
   // Find the block that holds the position, and count the overtakers on the way.
   var at = 0, offset = position, times_overtaken = 0
   while offset > @blocks[at].candidates.size {
-    invariant 0 <= at < @blocks.size and offset >= 0
     invariant position == joined(@blocks[..at]).size + offset
     invariant times_overtaken == lasting_in(joined(@blocks[..at]), expires)
     invariant at == 0 or times_overtaken < places
@@ -92,7 +88,6 @@ pub fn Candidates.insert(edit self, position: Size, take hit: Hit<T>, places: Si
 
   proof joined_around(@blocks, at)
   prove identical(@all()[..position], joined(@blocks[..at]) + @blocks[at].candidates[..offset])
-  prove identical(@all()[position..], @blocks[at].candidates[offset..] + joined(@blocks[at + 1..]))
   times_overtaken += @blocks[at].count_lasting(offset, expires)
   if times_overtaken >= places { return }
 
@@ -139,18 +134,9 @@ fn insert_at<T: Owned>(
 
   expires = candidate.hit.expires
   overtake_all(edit blocks[at + 1..], expires, places)
-  spec below = blocks[at + 1..]
   blocks[at].overtake(offset, expires, places)
   blocks[at].insert(offset, candidate)
-  prove identical(blocks[..at], (old blocks)[..at])
-  prove identical(blocks[at + 1..], below)
   proof joined_around(blocks, at)
-  proof overtaken_join(
-    (old blocks)[at].candidates[offset..],
-    joined((old blocks)[at + 1..]),
-    expires,
-    places,
-  )
 }
 
 fn overtake_all<T: Owned>(edit blocks: [Block<T>], expires: Moment, places: Size) {
@@ -158,15 +144,7 @@ fn overtake_all<T: Owned>(edit blocks: [Block<T>], expires: Moment, places: Size
   claim identical(joined(blocks), overtaken(joined(old blocks), expires, places))
   claim every i in 0..blocks.size { blocks[i].candidates.size <= (old blocks)[i].candidates.size }
 
-  for at in 0..blocks.size {
-    invariant every i in 0..at {
-      identical(blocks[i].candidates, overtaken((old blocks)[i].candidates, expires, places))
-    }
-
-    invariant every i in at..blocks.size { identical(blocks[i], (old blocks)[i]) }
-
-    blocks[at].overtake(0, expires, places)
-  }
+  for edit block in blocks { block.overtake(0, expires, places) }
 
   proof overtaken_by_blocks(old blocks, blocks, expires, places)
 }
@@ -183,10 +161,7 @@ fn split_if_full<T: Owned>(edit blocks: List<Block<T>>, at: Size) {
   if blocks[at].candidates.size <= block_limit { return }
   second_half = blocks[at].split()
   blocks.insert(at + 1, second_half)
-  prove identical(blocks[..at], (old blocks)[..at])
-  prove identical(blocks[at + 2..], (old blocks)[at + 1..])
   proof joined_around(old blocks, at)
-  proof joined_around(blocks, at)
   proof joined_around(blocks, at + 1)
 }
 

@@ -1,18 +1,10 @@
 // Why working on one block at a time gives the same result as working on one long list.
 part of candidates
 
-proof fn joined_join<T: Owned>(first: [Block<T>], second: [Block<T>]) {
-  claim identical(joined(first + second), joined(first) + joined(second))
-
-  if second.size > 0 { joined_join(first, second[..second.size - 1]) }
-}
-
 proof fn joined_around<T: Owned>(blocks: [Block<T>], at: Int) {
   require 0 <= at < blocks.size
   claim identical(joined(blocks[..at + 1]), joined(blocks[..at]) + blocks[at].candidates)
   claim identical(joined(blocks), joined(blocks[..at + 1]) + joined(blocks[at + 1..]))
-
-  joined_join(blocks[..at + 1], blocks[at + 1..])
 }
 
 proof fn size_of_joined<T: Owned>(blocks: [Block<T>]) {
@@ -44,24 +36,6 @@ proof fn lasting_grows<T: Owned>(
 ) {
   require 0 <= end <= later_end <= candidates.size
   claim lasting_in(candidates[..end], time) <= lasting_in(candidates[..later_end], time)
-
-  count_join(
-    candidates[..end],
-    candidates[end..later_end],
-    candidate => candidate.hit.expires >= time,
-  )
-}
-
-proof fn overtaken_join<T: Owned>(
-  first: [Candidate<T>],
-  second: [Candidate<T>],
-  expires: Moment,
-  places: Size,
-) {
-  claim identical(
-    overtaken(first + second, expires, places),
-    overtaken(first, expires, places) + overtaken(second, expires, places),
-  )
 }
 
 proof fn overtaken_by_blocks<T: Owned>(
@@ -80,7 +54,6 @@ proof fn overtaken_by_blocks<T: Owned>(
   if before.size > 0 {
     last = before.size - 1
     overtaken_by_blocks(before[..last], after[..last], expires, places)
-    overtaken_join(joined(before[..last]), before[last].candidates, expires, places)
   }
 }
 
