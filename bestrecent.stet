@@ -197,6 +197,11 @@ pub fn Matcher.advance(edit self, now: Moment) -> List<Update<T>> fails ClockWen
 
     invariant is_in_step(@expiries, @rankings)
 
+    // Some types of item prove without this, but not those that hold a float.
+    invariant every _, list in @rankings {
+      every hit in list.full { Int(hit.id) < @items_added }
+    }
+
     proof schedule.is_no_larger_than(@expiries, SpecMap.of(@rankings).keys())
     spec earlier = @rankings
     prove earlier.has(query) and not earlier[query].is_current(now)

@@ -78,3 +78,25 @@ pub fn copy_follows_advance(take matcher: Matcher<Int>, query: QueryId, now: Mom
 
   matcher.top(query) == list
 }
+
+// An importer's release proves the calls again for its own type of item. That's hardest if the type
+// holds a float, so this one does, and goes through every call.
+pub data Reading { name: Text, level: F64 }
+
+// A query that's unregistered is forgotten, whatever it held.
+pub fn query_is_forgotten(
+  take matcher: Matcher<Reading>,
+  item: Reading,
+  terms: [(Str, Weight)],
+  expires: Moment,
+) -> Bool {
+  claim result
+
+  query = matcher.register(terms, places: 5)
+  _ = matcher.add(item, terms, expires)
+  if matcher.next_expiry() is some(due) {
+    _ = matcher.advance(due) catch _ { return false }
+  }
+
+  matcher.unregister(query) and matcher.top(query) is none and matcher.retained(query) is none
+}

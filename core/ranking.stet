@@ -61,6 +61,7 @@ pub fn Ranking.next_expiry(self) -> Moment? {
 pub fn Ranking.offer(edit self, take hit: Hit<T>) -> Changes<T>? {
   proved require every earlier in @full { earlier.id < hit.id }
   claim @has_gained(old self, old hit)
+  claim every other in @full { other.id <= (old hit).id }
   claim every now: Moment {
     if (old self).is_current(now) and (old hit).expires > now { @is_current(now) }
   }
@@ -91,6 +92,10 @@ pub fn Ranking.offer(edit self, take hit: Hit<T>) -> Changes<T>? {
 // has overtaken.
 pub fn Ranking.expire(edit self, now: Moment) -> Changes<T> {
   claim @has_expired(old self, now)
+  claim every hit in @full {
+    any earlier in old @full { earlier.id == hit.id }
+  }
+
   claim result.describe((old self).full_top(), @full_top())
   claim if not (old self).is_current(now) { not result.are_empty() }
 
