@@ -5,8 +5,12 @@ SPEC.md leaves these open. Each line gives what the package does today.
 - **What is an item's score?** Items carry weighted terms too, and the score is the sum, over the shared terms, of the query's weight times the item's.
 - **Are weights fractions?** No. They're 32-bit integers, so scores are exact and a tie never depends on rounding.
 - **Does an item match if its score is zero or negative?** Yes. Sharing a term is what makes a match.
-- **Who wins a tie?** The later arrival.
+- **Who wins a tie?** The later arrival. So if tied stories are reloaded newest first, the list shows the oldest, and all of them are retained. The alternative is that the later expiry wins, which would retain only as many as the list has places.
 - **Is an item alive at its expiry time?** No. It's gone once the clock reaches that time.
+- **Should `replay` refuse an update that's skipped or repeated?** It doesn't. Replaying one twice can turn `[z, y]` into `[z, z]` with no warning. Refusing it would take a sequence number in each update, and in the caller's copy of the list.
+- **Should a matcher refuse another matcher's query id?** It doesn't, and ids from different matchers can be equal. So `top` can return the wrong query's list, and `unregister` can remove the wrong query. Refusing it would take a name or a random number for each matcher.
+- **Is there a limit to what a query retains?** No. It keeps every item that could still place, which can be every unexpired match. A limit would break rule 1 or refuse arrivals.
+- **How long can a list be?** Any length, but each change takes time in proportion to it. Filling a list of 40,000 places takes about 25 s, even if no item moves.
 
 ## Rules that must always hold
 1. Each list equals the top of a full ranking of the unexpired matching items that arrived since its query was registered.
@@ -18,13 +22,14 @@ SPEC.md leaves these open. Each line gives what the package does today.
 7. A query keeps the terms that it was registered with.
 8. Updates come in order of registration, and each kind of change in order of position, with no repeats.
 9. `next_expiry` is exactly when `advance` would next change a list.
+10. `add` and `advance` stay quick when many items wait below a list.
 
 ## Other rules
 - Terms are compared byte for byte. The caller splits text into terms, and folds their case.
 - If a query or an item repeats a term, its weights add up.
 - A query with no terms, or with no places, is accepted, and its list stays empty.
 - Items are numbered from 0 in order of arrival, counting those that match nothing or came already expired. Adding an equal item again makes a second item.
-- A matcher never reuses a query's id. Ids from different matchers can be equal, so an id belongs with the matcher that gave it.
+- A matcher never reuses a query's id.
 - Unregistering a query reports no exits. `top` and `retained` then return none for it.
 - A jump of the clock reports the net change, so an item that would have placed only during the jump is never reported.
 - An item that's only pushed up or down by another is reported as a move.
