@@ -1,6 +1,7 @@
 // What a user of the package can count on, in terms of the calls that they make. These don't name
 // the Matcher's fields, so they would catch a mistake in the definitions that its own claims use.
 import ./bestrecent { Hit, Matcher, QueryId, Update, Weight }
+import ./core/arrival_order { are_alike, has_all_of, has_no_full_ties }
 import ./core/term_index
 
 // A new query shows the next item just when the two share a term, and scores it by the terms that
@@ -43,6 +44,23 @@ pub proof fn nothing_stale_is_shown(matcher: Matcher<Text>, query: QueryId) {
   claim if matcher.top(query) is some(list) {
     every hit in list { hit.expires > matcher.now }
   }
+}
+
+// If two queries have matched the same unexpired items, in any order, they show the same list and
+// retain as many, so long as no two items tie on both score and expiry.
+pub proof fn order_of_arrival_is_ignored(one: Matcher<Text>, other: Matcher<Text>, query: QueryId) {
+  spec ours = one.full_ranking(query)
+  spec theirs = other.full_ranking(query)
+
+  require one.has(query), other.has(query), one.places(query) == other.places(query)
+  require has_all_of(ours, theirs), has_all_of(theirs, ours)
+  require has_no_full_ties(ours), has_no_full_ties(theirs)
+
+  claim one.top(query) is some(a) and other.top(query) is some(b) and are_alike(a, b)
+  claim one.retained(query) == other.retained(query)
+
+  arrival_order.same_items_rank_alike(ours, theirs)
+  arrival_order.alike_have_as_many_contenders(ours, theirs, one.places(query))
 }
 
 // A copy of a list that's kept from the updates alone stays equal to the real one.

@@ -1,5 +1,6 @@
 // Between equal scores the later expiry wins, and between equal expiries too, the later arrival.
-import bestrecent { Changes, Entry, Exit, Hit, ItemId, Matcher, QueryId, Update }
+import bestrecent { Changes, Entry, Exit, Hit, ItemId, Matcher, QueryId, Update, Weight }
+import random
 
 fn at(minutes: Int) -> Moment { Moment.epoch() + 1m * minutes }
 
@@ -65,4 +66,39 @@ test "a reload of 25,000 tied stories, newest first, shows and retains the five 
   }
 
   expect listed(matcher, query) == ["0", "1", "2", "3", "4"] and matcher.retained(query) == 5
+}
+
+// With so few values, most loads have ties of score, and ties of expiry.
+type Level = Weight where -1 <= it <= 1
+type Small = Int where 0 <= it <= 6
+data Story { storm: Level, expires: Small }
+
+// Returns the list and the count retained for queries of each length, and each sign of weight.
+fn outcome_of(stories: [Story]) -> List<(List<Story>?, Size?)> {
+  var matcher = Matcher<Story>.new(at(0)), queries = List<QueryId>()
+  for places in 0..=4 {
+    for weight in [-1, 1] {
+      queries.push(matcher.register([("storm", Weight(weight))], places))
+    }
+  }
+
+  for story in stories {
+    _ = matcher.add(story, [("storm", story.storm)], at(story.expires))
+  }
+
+  queries.map(query => {
+    (matcher.top(query).map(list => list.map(hit => hit.item.value)), matcher.retained(query))
+  })
+}
+
+test "the order of loading doesn't matter, if no two items tie on both score and expiry" (
+  drawn: List<Story>,
+  seed: u64,
+) {
+  var stories = Set.of(drawn).into_list(), rng = random.new(seed)
+  expected = outcome_of(stories)
+  stories.reverse()
+  expect outcome_of(stories) == expected
+  rng.shuffle(edit stories)
+  expect outcome_of(stories) == expected
 }
