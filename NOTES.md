@@ -5,7 +5,6 @@ SPEC.md leaves these open. Each line gives what the package does today.
 - **What is an item's score?** Items carry weighted terms too, and the score is the sum, over the shared terms, of the query's weight times the item's.
 - **Are weights fractions?** No. They're 32-bit integers, so scores are exact and a tie never depends on rounding.
 - **Does an item match if its score is zero or negative?** Yes. Sharing a term is what makes a match.
-- **Who wins a tie?** The later arrival. So if tied stories are reloaded newest first, the list shows the oldest, and all of them are retained. The alternative is that the later expiry wins, which would retain only as many as the list has places.
 - **Is an item alive at its expiry time?** No. It's gone once the clock reaches that time.
 - **Should `replay` refuse an update that's skipped or repeated?** It doesn't. Replaying one twice can turn `[z, y]` into `[z, z]` with no warning. Refusing it would take a sequence number in each update, and in the caller's copy of the list.
 - **Should a matcher refuse another matcher's query id?** It doesn't, and ids from different matchers can be equal. So `top` can return the wrong query's list, and `unregister` can remove the wrong query. Refusing it would take a name or a random number for each matcher.
@@ -23,6 +22,8 @@ SPEC.md leaves these open. Each line gives what the package does today.
 8. Updates come in order of registration, and each kind of change in order of position, with no repeats.
 9. `next_expiry` is exactly when `advance` would next change a list.
 10. `add` and `advance` stay quick when many items wait below a list.
+11. The higher score wins, then the later expiry, and then the later arrival. Every rule that speaks of a ranking or of a better item uses this order.
+12. The same items, added in any order while the clock stands still, give the same lists and the same counts retained, so long as no two tie on both score and expiry.
 
 ## Other rules
 - Terms are compared byte for byte. The caller splits text into terms, and folds their case.

@@ -9,15 +9,17 @@ pub type Score = i128
 // Every hit for an item shares one copy of it, which is freed with the last of them.
 pub data Hit<T: Owned> { id: ItemId, score: Score, expires: Moment, item: Frozen<T> }
 
-// The higher score wins, and the later arrival wins a tie.
+// The higher score wins, then the later expiry, and then the later arrival.
 pub fn Hit.outranks(self, other: Hit<T>) -> Bool {
   claim result == is_better(self, other)
 
-  @score > other.score or (@score == other.score and @id > other.id)
+  (@score, @expires, @id) > (other.score, other.expires, other.id)
 }
 
 pub spec fn is_better<T: Owned>(hit: Hit<T>, other: Hit<T>) -> Bool {
-  if hit.score == other.score { hit.id > other.id } else { hit.score > other.score }
+  if hit.score != other.score { return hit.score > other.score }
+  if hit.expires != other.expires { return hit.expires > other.expires }
+  hit.id > other.id
 }
 
 // Whether the hits are in order of rank, with none of them twice.

@@ -15,8 +15,9 @@ fn ranking_of(places: Size, offers: [(Int, Int)]) -> Ranking<Int> {
 
 fn Ranking.listed<T: Owned + Copy>(self) -> List<T> { @top().map(hit => hit.item.value) }
 
-test "the higher score comes first, and the later arrival wins a tie" {
+test "the higher score comes first, then the later expiry, and then the later arrival" {
   expect ranking_of(3, [(5, 10), (9, 10), (5, 10), (1, 10)]).listed() == [1, 2, 0]
+  expect ranking_of(3, [(5, 11), (9, 10), (5, 10), (1, 12)]).listed() == [1, 0, 2]
 }
 
 test "a worse hit that lives longer waits for its turn" {
@@ -55,7 +56,7 @@ test "it retains exactly the hits that would place if no more came" (
       }
     }
 
-    alive.sort_by(hit => (-hit.score, -hit.item.value))
+    alive.sort_by(hit => (-hit.score, -hit.expires.seconds(), -hit.item.value))
     expect ranking.top() == alive.first_items(places)
     expect replayed == ranking.top()
 

@@ -9,11 +9,13 @@ const many = 64_000
 // Visiting every retained item makes each call about 32 times as slow with many as with few.
 const allowed_slowdown = 8
 
-// What an item gains in score for each second longer that it lives.
-table Scores | slope: Int {
-  falling    | -1
-  tied       | 0
-  rising     | 1
+// An item gains `slope` in score for each `run` seconds longer that it lives. Only a falling score
+// leaves items waiting.
+table Scores        | slope: Int | run: Int {
+  falling           | -1         | 1
+  falling_with_ties | -1         | 4
+  tied              | 0          | 1
+  rising            | 1          | 1
 }
 
 type Order = oldest_first | newest_first | shuffled
@@ -31,12 +33,15 @@ fn time_once(load: Load, items: Size) -> Duration {
   }
 
   var matcher = Matcher<Int>.new(Moment.epoch())
-  _ = matcher.register([("tide", 1)], places: 5)
+  query = matcher.register([("tide", 1)], places: 5)
   start = Clock.monotonic()
   for n in numbers {
     expires = matcher.now + 1s * (1 + n + rng.below(1 + load.jitter))
-    _ = matcher.add(n, [("tide", Weight(n * load.scores.slope))], expires)
+    _ = matcher.add(n, [("tide", Weight(n / load.scores.run * load.scores.slope))], expires)
   }
+
+  retained = matcher.retained(query) else panic("it's registered")
+  if load.scores.slope < 0 and retained < items / 2 { panic("this load has no backlog to time") }
 
   while matcher.next_expiry() is some(due) {
     _ = matcher.advance(due) catch _ { panic("the next expiry is in the future") }

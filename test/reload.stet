@@ -1,15 +1,16 @@
 // Checks that a dashboard can reload the last hour's stories newest first, as most feeds list them.
-// They tie, so each one outranks the last and expires sooner, and all of them have to be retained.
-import bestrecent { Matcher }
+// If they tie, only five are retained. If the older ones score more, each outranks the last and
+// expires sooner, and all of them have to be retained.
+import bestrecent { Matcher, Weight }
 
 const stories = 50_000
 
-// It's a few times as slow as oldest first, where only five stories are retained. Visiting every
-// retained story for each arrival makes it hundreds of times as slow.
+// Retaining them all is a few times as slow as retaining five. Visiting every retained story for
+// each arrival makes it hundreds of times as slow.
 const allowed_slowdown = 40
 
 // Returns the best of a few rounds, so that a busy machine doesn't fail the test.
-fn time_reload(newest_first: Bool) -> Duration {
+fn time_reload(newest_first: Bool, are_tied: Bool) -> Duration {
   var best = 24h
   for _ in 0..3 {
     var matcher = Matcher<Int>.new(Moment.epoch())
@@ -17,11 +18,12 @@ fn time_reload(newest_first: Bool) -> Duration {
     start = Clock.monotonic()
     for n in 1..=stories {
       story = if newest_first { stories + 1 - n } else { n }
-      _ = matcher.add(story, [("storm", 1)], expires: matcher.now + 1h / stories * story)
+      weight = Weight(if are_tied { 1 } else { stories + 1 - story })
+      _ = matcher.add(story, [("storm", weight)], expires: matcher.now + 1h / stories * story)
     }
 
     best = min(best, Clock.monotonic() - start)
-    expected = if newest_first { stories } else { 5 }
+    expected = if are_tied { 5 } else { stories }
     if matcher.retained(query) != expected { panic("the wrong stories were retained") }
   }
 
@@ -29,8 +31,11 @@ fn time_reload(newest_first: Bool) -> Duration {
 }
 
 fn main() -> u8 {
-  oldest_first = time_reload(newest_first: false)
-  newest_first = time_reload(newest_first: true)
-  Console.print("{oldest_first} oldest first, and {newest_first} newest first")
-  if newest_first <= oldest_first * allowed_slowdown { 0 } else { 1 }
+  oldest_first = time_reload(newest_first: false, are_tied: true)
+  newest_first = time_reload(newest_first: true, are_tied: true)
+  all_waiting = time_reload(newest_first: true, are_tied: false)
+  Console.print(
+    "{oldest_first} oldest first, {newest_first} newest first, {all_waiting} if all wait"
+  )
+  if max(newest_first, all_waiting) <= oldest_first * allowed_slowdown { 0 } else { 1 }
 }

@@ -30,7 +30,7 @@ fn Model.list_at(self, query: Query, time: Int) -> List<(Int, i128)> {
     if is_match and time < arrival.expires { ranked.push((number, score)) }
   }
 
-  ranked.sort_by(((number, score)) => (-score, -number))
+  ranked.sort_by(((number, score)) => (-score, -@arrivals[number].expires, -number))
   copy ranked.first_items(query.places)
 }
 
