@@ -49,7 +49,10 @@ pub fn Changes.between(before: [Hit<T>], after: [Hit<T>]) -> Changes<T> {
 // Turns a copy of the old list into the new one. The moves aren't needed for that, since they
 // follow from the removals and insertions.
 pub fn Changes.replay(self, edit list: List<Hit<T>>) {
-  claim @turns(old list, list)
+  claim never panics
+  claim terminates
+  claim succeeds == @fit(old list)
+  claim if succeeds { @turns(old list, list) } else { identical(list, old list) }
 
   for at, exit in reverse @exits {
     invariant identical(without_exits(list, @exits[..at]), without_exits(old list, @exits))
@@ -74,6 +77,60 @@ pub spec fn Changes.describe(self, before: [Hit<T>], after: [Hit<T>]) -> Bool {
     and @are_real(before, after)
     and @has_moves_up_to(before.size, before, after)
     and @are_in_order()
+}
+
+// Whether the changes can be replayed on the list. Either may have been built by hand.
+pub spec fn Changes.fit(self, list: [Hit<T>]) -> Bool {
+  @are_in_order()
+    and @give_no_id_twice()
+    and (every move in @moves { move.from != move.to })
+    and @agree_on_ids(list)
+    and @agree_on_positions(list.size)
+}
+
+spec fn Changes.give_no_id_twice(self) -> Bool {
+  ids = @exits.map(exit => exit.id)
+    + @moves.map(move => move.id)
+    + @entries.map(entry => entry.hit.id)
+  every j in 0..ids.size {
+    every i in 0..j { ids[i] != ids[j] }
+  }
+}
+
+// Whether each exit and each move finds its id at `from`, and each entry's id is new to the list.
+spec fn Changes.agree_on_ids(self, list: [Hit<T>]) -> Bool {
+  (every exit in @exits { exit.from < list.size and list[exit.from].id == exit.id })
+    and (every move in @moves { move.from < list.size and list[move.from].id == move.id })
+    and (every entry in @entries {
+      every hit in list { hit.id != entry.hit.id }
+    })
+}
+
+// Whether, with the exits removed from a list of this size and the entries put in, each entry and
+// each move stands at its `to`, and every other hit stands where it stood.
+spec fn Changes.agree_on_positions(self, size: Int) -> Bool {
+  (every entry in @entries { entry.to < size - @exits.size + @entries.size })
+    and (every move in @moves { ends_up_at(move.from, move.to, @exits, @entries) })
+    and (every from in 0..size {
+      (any exit in @exits { exit.from == from })
+        or (any move in @moves { move.from == from })
+        or ends_up_at(from, from, @exits, @entries)
+    })
+}
+
+// Whether a hit that stays goes from one position to the other. It does if no entry takes the new
+// one, and as many of the hits that stay are above it there as before.
+spec fn ends_up_at<T: Owned>(from: Int, to: Int, exits: [Exit], entries: [Entry<T>]) -> Bool {
+  (every entry in entries { entry.to != to })
+    and from - exits_above(from, exits) == to - entries_above(to, entries)
+}
+
+spec fn exits_above(position: Int, exits: [Exit]) -> Int {
+  exits.count(exit => exit.from < position)
+}
+
+spec fn entries_above<T: Owned>(position: Int, entries: [Entry<T>]) -> Int {
+  entries.count(entry => entry.to < position)
 }
 
 pub spec fn Changes.are_empty(self) -> Bool {

@@ -1,5 +1,6 @@
 // `replay` refuses changes that don't fit the list, and leaves the list as it was.
-import bestrecent { Changes, Entry, Exit, Hit, Matcher }
+import bestrecent { Changes, Entry, Exit, Hit, ItemId, Matcher, Move }
+import random
 
 // Returns the changes from adding x, y and z, which score 1, 2 and 3, to a list of two places.
 fn three_updates() -> (Changes<Text>, Changes<Text>, Changes<Text>) {
@@ -59,4 +60,115 @@ test "changes that are built by hand are accepted only if they fit" {
   expect list == [z, y]
   Changes { ..nothing, entries: [Entry { hit: x, to: 2 }] }.replay(edit list)
   expect list == [z, y, x]
+}
+
+// A model that follows the rule for a fit word for word. Returns none if the changes don't fit.
+fn replay_plainly(changes: Changes<Text>, list: [Hit<Text>]) -> List<Hit<Text>>? {
+  Changes { exits, moves, entries } = changes
+  ids = exits.map(exit => exit.id) + moves.map(move => move.id) + entries.map(entry => entry.hit.id)
+  may_fit = exits.map(exit => exit.from).is_sorted()
+    and moves.map(move => move.from).is_sorted()
+    and entries.map(entry => entry.to).is_sorted()
+    and ids.all(id => ids.count(other => other == id) == 1)
+    and moves.all(move => move.from != move.to)
+    and exits.all(exit => list.get(exit.from)?.id == exit.id)
+    and moves.all(move => list.get(move.from)?.id == move.id)
+    and entries.all(entry => list.all(hit => hit.id != entry.hit.id))
+  if not may_fit { return none }
+
+  // Each hit goes with the position at which it has to end up.
+  var rows = List.filled_by(list.size, from => (list[from], Int(from)))
+  for move in moves { rows[move.from].1 = move.to }
+  for exit in reverse exits { _ = rows.remove(exit.from) }
+  for entry in entries {
+    if entry.to > rows.size { return none }
+    rows.insert(entry.to, (entry.hit, entry.to))
+  }
+
+  for position, row in rows {
+    if row.1 != position { return none }
+  }
+
+  rows.map(row => row.0)
+}
+
+// Returns whether the changes fit.
+fn compare_with_model(changes: Changes<Text>, list: [Hit<Text>]) -> Bool {
+  expected = replay_plainly(changes, list) else {
+    expect_refusal(changes, list)
+    return false
+  }
+
+  var replayed = copy list
+  changes.replay(edit replayed)
+  expect replayed == expected
+  if changes != Changes<Text> { exits: [], moves: [], entries: [] } {
+    expect_refusal(changes, replayed)
+  }
+
+  true
+}
+
+test "it agrees with the model on any list and changes" (
+  changes: Changes<Text>,
+  list: List<Hit<Text>>,
+) {
+  _ = compare_with_model(changes, list)
+}
+
+// There are few enough ids that a list sometimes has one twice.
+fn random_hit(edit rng: random.Rng) -> Hit<Text> {
+  id = rng.below(16)
+  Hit { id: ItemId(id), score: rng.below(3), expires: Moment.epoch(), item: Frozen.of("{id}") }
+}
+
+// Returns changes that fit the list, unless an id is repeated.
+fn random_changes(edit rng: random.Rng, list: [Hit<Text>]) -> Changes<Text> {
+  var changes = Changes<Text> { exits: [], moves: [], entries: [] }, from = 0, to = 0
+  loop {
+    if rng.below(4) == 0 {
+      changes.entries.push(Entry { hit: random_hit(edit rng), to })
+      to += 1
+      continue
+    }
+
+    hit = list.get(from) else return changes
+    if rng.below(3) == 0 {
+      changes.exits.push(Exit { id: hit.id, from })
+    } else {
+      if from != to or rng.below(20) == 0 { changes.moves.push(Move { id: hit.id, from, to }) }
+      to += 1
+    }
+
+    from += 1
+  }
+}
+
+// Sometimes drops, repeats, swaps or alters one of the changes.
+fn damage<C: Owned + Copy>(edit rng: random.Rng, edit changes: List<C>, altered: fn(C, Size) -> C) {
+  if changes.is_empty() { return }
+  at = rng.below(changes.size)
+  match rng.below(16) {
+    0 => _ = changes.remove(at)
+    1 => changes.insert(at, changes[at])
+    2 => changes.swap(at, rng.below(changes.size))
+    3 | 4 => changes[at] = altered(changes[at], rng.below(7))
+    else => {}
+  }
+}
+
+// Generated changes almost never fit, so these start from ones that do.
+test "it agrees with the model on changes that nearly fit" {
+  var rng = random.new(each(0..10)), accepted = 0
+  for _ in 0..2000 {
+    list = List.filled_by(rng.below(6), _ => random_hit(edit rng))
+    var changes = random_changes(edit rng, list)
+    damage(edit rng, edit changes.exits, (exit, from) => Exit { ..exit, from })
+    damage(edit rng, edit changes.moves, (move, from) => Move { ..move, from })
+    damage(edit rng, edit changes.moves, (move, to) => Move { ..move, to })
+    damage(edit rng, edit changes.entries, (entry, to) => Entry { ..entry, to })
+    if compare_with_model(changes, list) { accepted += 1 }
+  }
+
+  expect 500 <= accepted <= 1500
 }
