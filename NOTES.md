@@ -6,7 +6,6 @@ SPEC.md leaves these open. Each line gives what the package does today.
 - **Are weights fractions?** No. They're 32-bit integers, so scores are exact and a tie never depends on rounding.
 - **Does an item match if its score is zero or negative?** Yes. Sharing a term is what makes a match.
 - **Is an item alive at its expiry time?** No. It's gone once the clock reaches that time.
-- **Should `replay` refuse an update that's skipped or repeated?** It doesn't. Replaying one twice can turn `[z, y]` into `[z, z]` with no warning. Refusing it would take a sequence number in each update, and in the caller's copy of the list.
 - **Should a matcher refuse another matcher's query id?** It doesn't, and ids from different matchers can be equal. So `top` can return the wrong query's list, and `unregister` can remove the wrong query. Refusing it would take a name or a random number for each matcher.
 - **Is there a limit to what a query retains?** No. It keeps every item that could still place, which can be every unexpired match. A limit would break rule 1 or refuse arrivals.
 - **How long can a list be?** Any length, but each change takes time in proportion to it. Filling a list of 40,000 places takes about 25 s, even if no item moves.
@@ -15,7 +14,7 @@ SPEC.md leaves these open. Each line gives what the package does today.
 1. Each list equals the top of a full ranking of the unexpired matching items that arrived since its query was registered.
 2. An item is discarded early only when it can never place.
 3. An item that can never place isn't retained.
-4. Replaying the reported changes reproduces every list exactly.
+4. A query's updates, replayed in order from an empty list, are never refused, and reproduce its list exactly.
 5. Only real changes are reported, and a list that didn't change isn't mentioned.
 6. An arrival is scored only for the queries that share a term with it.
 7. A query keeps the terms that it was registered with.
@@ -24,6 +23,9 @@ SPEC.md leaves these open. Each line gives what the package does today.
 10. `add` and `advance` stay quick when many items wait below a list.
 11. The higher score wins, then the later expiry, and then the later arrival. Every rule that speaks of a ranking or of a better item uses this order.
 12. The same items, added in any order while the clock stands still, give the same lists and the same counts retained, so long as no two tie on both score and expiry.
+13. `replay` accepts just the changes that fit the list, as README.md defines that. It never panics, and a refusal changes nothing.
+14. An update that's replayed twice in a row is always refused the second time.
+15. `replay` stays quick when a list of 40,000 hits is replaced whole.
 
 ## Other rules
 - Terms are compared byte for byte. The caller splits text into terms, and folds their case.
@@ -34,3 +36,4 @@ SPEC.md leaves these open. Each line gives what the package does today.
 - Unregistering a query reports no exits. `top` and `retained` then return none for it.
 - A jump of the clock reports the net change, so an item that would have placed only during the jump is never reported.
 - An item that's only pushed up or down by another is reported as a move.
+- `replay` doesn't check a list's order of rank, or that its ids differ. If it has a hit twice, each copy counts as a hit of its own, and needs a move if its position changes.

@@ -20,6 +20,7 @@ pub type Changes<T: Owned> = changes.Changes<T>
 pub type Exit = changes.Exit
 pub type Move = changes.Move
 pub type Entry<T: Owned> = changes.Entry<T>
+pub type ChangesDoNotFit = changes.ChangesDoNotFit
 
 // What one call did to one query's list.
 pub data Update<T: Owned> { query: QueryId, changes: Changes<T> }

@@ -77,7 +77,7 @@ pub fn copy_follows_add(
   var list = matcher.top(query) else return true
   updates = matcher.add(item, terms, expires)
   if updates.first_where(update => update.query == query) is some(update) {
-    update.changes.replay(edit list)
+    update.changes.replay(edit list) catch _ { return false }
   }
 
   matcher.top(query) == list
@@ -91,7 +91,7 @@ pub fn copy_follows_advance(take matcher: Matcher<Int>, query: QueryId, now: Mom
   var list = matcher.top(query) else return true
   updates = matcher.advance(now) catch _ { List<Update<Int>>() }
   if updates.first_where(update => update.query == query) is some(update) {
-    update.changes.replay(edit list)
+    update.changes.replay(edit list) catch _ { return false }
   }
 
   matcher.top(query) == list

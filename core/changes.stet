@@ -9,9 +9,17 @@ pub data Entry<T: Owned> { hit: Hit<T>, to: Size }
 // Each of the three is in order of position. A hit that's only pushed up or down has moved too.
 pub data Changes<T: Owned> { exits: List<Exit>, moves: List<Move>, entries: List<Entry<T>> }
 
+// The changes weren't made from this list, perhaps because an update was skipped or repeated.
+pub data ChangesDoNotFit {}
+
+ChangesDoNotFit is Shown {
+  fn text(self) -> Text { "the changes don't fit the list" }
+}
+
 // Compares two lists that are both in order of rank, by merging them.
 pub fn Changes.between(before: [Hit<T>], after: [Hit<T>]) -> Changes<T> {
   proved require is_ranked(before), is_ranked(after), are_consistent(before, after)
+  proved require are_consistent(before, before), are_consistent(after, after)
   claim result.describe(before, after)
 
   var changes = Changes<T> { exits: [], moves: [], entries: [] }, from = 0, to = 0
@@ -27,6 +35,22 @@ pub fn Changes.between(before: [Hit<T>], after: [Hit<T>]) -> Changes<T> {
       every i in from..before.size { is_better(after[j], before[i]) }
     }
 
+    invariant from - changes.exits.size == to - changes.entries.size
+    invariant every exit in changes.exits { exit.from < from }
+    invariant every entry in changes.entries { entry.to < to }
+    invariant every move in changes.moves {
+      move.from < from
+        and move.to < to
+        and ends_up_at(move.from, move.to, changes.exits, changes.entries)
+    }
+
+    invariant every at in 0..from {
+      (any exit in changes.exits { exit.from == at })
+        or (any move in changes.moves { move.from == at })
+        or (at < to and ends_up_at(at, at, changes.exits, changes.entries))
+    }
+
+    prove ends_up_at(from, to, changes.exits, changes.entries)
     if to == after.size or (from < before.size and before[from].outranks(after[to])) {
       changes.exits.push(Exit { id: before[from].id, from })
       from += 1
@@ -43,37 +67,137 @@ pub fn Changes.between(before: [Hit<T>], after: [Hit<T>]) -> Changes<T> {
     }
   }
 
+  proof real_changes_have_right_ids(changes, before, after)
   changes
 }
 
-// Turns a copy of the old list into the new one. The moves aren't needed for that, since they
-// follow from the removals and insertions.
-pub fn Changes.replay(self, edit list: List<Hit<T>>) {
+// Turns a copy of the old list into the new one. If the changes don't fit the list, it fails and
+// leaves the list as it was.
+pub fn Changes.replay(self, edit list: List<Hit<T>>) fails ChangesDoNotFit {
   claim never panics
   claim terminates
   claim succeeds == @fit(old list)
   claim if succeeds { @turns(old list, list) } else { identical(list, old list) }
 
-  for at, exit in reverse @exits {
-    invariant identical(without_exits(list, @exits[..at]), without_exits(old list, @exits))
+  if not (@are_sorted() and @have_right_ids(list)) { fail ChangesDoNotFit {} }
+  if @moves.any(move => move.from == move.to) { fail ChangesDoNotFit {} }
+  list = @applied_to(list) else fail ChangesDoNotFit {}
+}
 
-    _ = list.remove(exit.from)
+fn Changes.are_sorted(self) -> Bool {
+  claim result == @are_in_order()
+
+  is_rising(@exits.map(exit => exit.from))
+    and is_rising(@moves.map(move => move.from))
+    and is_rising(@moves.map(move => move.to))
+    and is_rising(@entries.map(entry => entry.to))
+}
+
+fn is_rising(positions: [Size]) -> Bool {
+  claim result == every j in 0..positions.size {
+    every i in 0..j { positions[i] < positions[j] }
   }
 
-  spec stayers = list
-  for at, entry in @entries {
-    invariant identical(with_entries(stayers, @entries[..at]), some(list[..]))
-
-    proof first_entries_fit(stayers, @entries, at + 1)
-    list.insert(entry.to, entry.hit)
+  for i in 1..positions.size {
+    if positions[i - 1] >= positions[i] { return false }
   }
+
+  true
+}
+
+fn Changes.have_right_ids(self, list: [Hit<T>]) -> Bool {
+  claim result == (@give_no_id_twice() and @agree_on_ids(list))
+
+  entering = @entries.map(entry => entry.hit.id)
+  new_ids = Set.of(entering)
+  @exits.all(exit => list.get(exit.from)?.id == exit.id)
+    and @moves.all(move => list.get(move.from)?.id == move.id)
+    and list.all(hit => not new_ids.has(hit.id))
+    and are_distinct(@exits.map(exit => exit.id) + @moves.map(move => move.id) + entering)
+}
+
+fn are_distinct(ids: [ItemId]) -> Bool {
+  claim result == every j in 0..ids.size {
+    every i in 0..j { ids[i] != ids[j] }
+  }
+
+  var seen = Set<ItemId>()
+  for id in ids {
+    if not seen.add(id) { return false }
+  }
+
+  true
+}
+
+// Builds the new list in one pass. Returns none if a hit wouldn't stand where the changes say.
+fn Changes.applied_to(self, before: [Hit<T>]) -> List<Hit<T>>? {
+  proved require @are_in_order(), @give_no_id_twice(), @agree_on_ids(before)
+  claim (result is not none) == @agree_on_positions(before.size)
+  claim if result is some(after) { @turns(before, after) }
+
+  var after = List<Hit<T>>(), from = 0, exited = 0, moved = 0, entered = 0
+  spec var stayers = before[..0]
+  while from < before.size or entered < @entries.size {
+    invariant 0 <= from <= before.size and from - exited == after.size - entered
+    invariant 0 <= exited <= @exits.size
+      and 0 <= moved <= @moves.size
+      and 0 <= entered <= @entries.size
+    invariant every i, exit in @exits { (i < exited) == (exit.from < from) }
+    invariant every i, move in @moves { (i < moved) == (move.from < from) }
+    invariant every i, entry in @entries { (i < entered) == (entry.to < after.size) }
+    invariant every move in @moves[..moved] { ends_up_at(move.from, move.to, @exits, @entries) }
+    invariant every at in 0..from {
+      (any exit in @exits { exit.from == at })
+        or (any move in @moves { move.from == at })
+        or ends_up_at(at, at, @exits, @entries)
+    }
+
+    invariant identical(without_exits(before[..from], @exits[..exited]), some(stayers))
+    invariant identical(with_entries(stayers, @entries[..entered]), some(after[..]))
+
+    to = after.size
+    prove exits_above(from, @exits) == exited and entries_above(to, @entries) == entered
+    if @entries.get(entered) is some(entry) and entry.to == to {
+      after.push(entry.hit)
+      entered += 1
+    } else if @exits.get(exited)?.from == from {
+      exited += 1
+      from += 1
+    } else if from == before.size {
+      // The next entry is past the end.
+      prove exited == @exits.size
+      prove entries_above(to + 1, @entries) == entered
+      proof entries_need_room(to + 1, before.size - @exits.size + @entries.size, @entries)
+      return none
+    } else {
+      hit = before[from]
+      prove ends_up_at(from, to, @exits, @entries)
+      if @moves.get(moved) is some(move) and move.from == from {
+        proof ends_up_in_one_place(from, to, move.to, @exits, @entries)
+        if move.to != to { return none }
+        moved += 1
+      } else if from != to {
+        proof ends_up_in_one_place(from, to, from, @exits, @entries)
+        return none
+      }
+
+      proof exits_ignore_rest(before[..from], @exits[..exited], [hit])
+      proof entries_ignore_rest(stayers, @entries[..entered], [hit])
+      spec stayers = stayers + [hit]
+      after.push(hit)
+      from += 1
+    }
+  }
+
+  after
 }
 
 // The claims are written in terms of these definitions.
 
 // Whether these are exactly the changes from one list to the other.
 pub spec fn Changes.describe(self, before: [Hit<T>], after: [Hit<T>]) -> Bool {
-  @turns(before, after)
+  @fit(before)
+    and @turns(before, after)
     and @are_real(before, after)
     and @has_moves_up_to(before.size, before, after)
     and @are_in_order()
@@ -190,10 +314,10 @@ pub spec fn Changes.has_moves_up_to(self, count: Int, before: [Hit<T>], after: [
   }
 }
 
-// Whether two hits with the same rank are always the same hit.
+// Whether two hits with the same id are always the same hit.
 pub spec fn are_consistent<T: Owned>(before: [Hit<T>], after: [Hit<T>]) -> Bool {
   every a in before {
-    every b in after { is_better(a, b) or is_better(b, a) or identical(a, b) }
+    every b in after { a.id != b.id or identical(a, b) }
   }
 }
 
@@ -236,11 +360,51 @@ proof fn entries_ignore_rest<T: Owned>(list: [Hit<T>], entries: [Entry<T>], rest
   if entries.size > 0 { entries_ignore_rest(list, entries[..entries.size - 1], rest) }
 }
 
-proof fn first_entries_fit<T: Owned>(list: [Hit<T>], entries: [Entry<T>], count: Int) {
-  require 0 <= count <= entries.size
-  claim if with_entries(list, entries) is not none {
-    with_entries(list, entries[..count]) is not none
+proof fn ends_up_in_one_place<T: Owned>(
+  from: Int,
+  to: Int,
+  other: Int,
+  exits: [Exit],
+  entries: [Entry<T>],
+) {
+  require every j in 0..entries.size {
+    every i in 0..j { entries[i].to < entries[j].to }
   }
 
-  if count < entries.size { first_entries_fit(list, entries[..entries.size - 1], count) }
+  require ends_up_at(from, to, exits, entries)
+  claim if ends_up_at(from, other, exits, entries) { other == to }
+
+  entries_need_room(min(to, other) + 1, max(to, other), entries)
+}
+
+proof fn entries_need_room<T: Owned>(start: Int, end: Int, entries: [Entry<T>]) {
+  require every j in 0..entries.size {
+    every i in 0..j { entries[i].to < entries[j].to }
+  }
+
+  claim entries_above(end, entries) - entries_above(start, entries) <= max(end - start, 0)
+
+  if entries.last() is some(last) {
+    entries_need_room(start, min(end, last.to), entries[..entries.size - 1])
+  }
+}
+
+proof fn real_changes_have_right_ids<T: Owned>(
+  changes: Changes<T>,
+  before: [Hit<T>],
+  after: [Hit<T>],
+) {
+  require is_ranked(before), is_ranked(after), are_consistent(before, after)
+  require are_consistent(before, before), are_consistent(after, after)
+  require changes.are_real(before, after), changes.are_in_order()
+  claim changes.agree_on_ids(before)
+  claim changes.give_no_id_twice()
+
+  prove every j in 0..before.size {
+    every i in 0..j { before[i].id != before[j].id }
+  }
+
+  prove every j in 0..after.size {
+    every i in 0..j { after[i].id != after[j].id }
+  }
 }

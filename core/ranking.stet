@@ -5,7 +5,7 @@
 // is known as the k-skyband.
 import ./blocks { Candidate, overtaken }
 import ./candidates { Candidates, inserted }
-import ./changes { Changes }
+import ./changes { Changes, are_consistent }
 import ./hits { Hit, is_better, is_ranked }
 
 part ranking_proofs
@@ -23,6 +23,7 @@ pub type Ranking<T: Owned> {
   pub readonly full: ProofOnly<List<Hit<T>>>,
 }
   claim is_ranked(@full)
+  claim are_consistent(@full, @full)
   claim identical(@candidates.all(), skyband([], @full, @places))
   claim @due_at == @due()
 

@@ -1,5 +1,5 @@
 // `replay` refuses changes that don't fit the list, and leaves the list as it was.
-import bestrecent { Changes, Entry, Exit, Hit, ItemId, Matcher, Move }
+import bestrecent { Changes, ChangesDoNotFit, Entry, Exit, Hit, ItemId, Matcher, Move }
 import random
 
 // Returns the changes from adding x, y and z, which score 1, 2 and 3, to a list of two places.
@@ -16,10 +16,9 @@ fn three_updates() -> (Changes<Text>, Changes<Text>, Changes<Text>) {
 fn names(list: [Hit<Text>]) -> List<Text> { list.map(hit => hit.item.value) }
 
 fn expect_refusal(changes: Changes<Text>, list: [Hit<Text>]) {
-  var replayed = copy list, is_refused = false
-  changes.replay(edit replayed) catch _ { is_refused = true }
+  var replayed = copy list
+  expect changes.replay(edit replayed) fails ChangesDoNotFit {}
   expect replayed == list
-  expect is_refused
 }
 
 test "an update that has already been replayed is refused" {
@@ -60,6 +59,20 @@ test "changes that are built by hand are accepted only if they fit" {
   expect list == [z, y]
   Changes { ..nothing, entries: [Entry { hit: x, to: 2 }] }.replay(edit list)
   expect list == [z, y, x]
+}
+
+test "a refusal can be caught and shown" {
+  var list = List<Hit<Text>>(), message = ""
+  three_updates().2.replay(edit list) catch ChangesDoNotFit(e) { message = "{e}" }
+  expect message == "the changes don't fit the list"
+}
+
+test "if a list has the same hit twice, one copy can't stand in for the other" {
+  (first, _, _) = three_updates()
+  x = first.entries[0].hit
+  nothing = Changes<Text> { exits: [], moves: [], entries: [] }
+  expect_refusal(Changes { ..nothing, exits: [Exit { id: x.id, from: 0 }] }, [x, x])
+  expect_refusal(Changes { ..nothing, moves: [Move { id: x.id, from: 0, to: 1 }] }, [x, x])
 }
 
 // A model that follows the rule for a fit word for word. Returns none if the changes don't fit.
