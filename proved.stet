@@ -1,7 +1,8 @@
 // What a user of the package can count on, in terms of the calls that they make. These don't name
 // the Matcher's fields, so they would catch a mistake in the definitions that its own claims use.
-import ./bestrecent { Hit, Matcher, QueryId, Update, Weight }
+import ./bestrecent { Changes, Hit, Matcher, QueryId, Update, Weight }
 import ./core/arrival_order { are_alike, has_all_of, has_no_full_ties }
+import ./core/changes { changes_fit_only_once }
 import ./core/term_index
 
 // A new query shows the next item just when the two share a term, and scores it by the terms that
@@ -97,6 +98,22 @@ pub fn copy_follows_advance(take matcher: Matcher<Int>, query: QueryId, now: Mom
   matcher.top(query) == list
 }
 
+// Changes that are replayed twice in a row, on any list, are refused the second time. Empty ones
+// aren't, but no update is empty.
+pub fn repeat_is_refused(repeated: Changes<Text>, take list: List<Hit<Text>>) -> Bool {
+  claim result or repeated.are_empty()
+
+  spec before = list
+  repeated.replay(edit list) catch _ {}
+  proof if repeated.fit(before) and not repeated.are_empty() {
+    changes_fit_only_once(repeated, before, list)
+  }
+
+  after_first = copy list
+  repeated.replay(edit list) catch _ { return list == after_first }
+  false
+}
+
 // An importer's release proves the calls again for its own type of item. That's hardest if the type
 // holds a float, so this one does, and goes through every call.
 pub data Reading { name: Text, level: F64 }
@@ -111,7 +128,12 @@ pub fn query_is_forgotten(
   claim result
 
   query = matcher.register(terms, places: 5)
-  _ = matcher.add(item, terms, expires)
+  updates = matcher.add(item, terms, expires)
+  var list = List<Hit<Reading>>()
+  if updates.first_where(update => update.query == query) is some(update) {
+    update.changes.replay(edit list) catch _ {}
+  }
+
   if matcher.next_expiry() is some(due) {
     _ = matcher.advance(due) catch _ { return false }
   }

@@ -327,6 +327,7 @@ spec fn includes<T: Owned>(list: [Hit<T>], hit: Hit<T>) -> Bool {
 
 spec fn without_exits<T: Owned>(list: [Hit<T>], exits: [Exit]) -> [Hit<T>]? {
   decreases exits.size
+  claim if result is some(left) { left.size == list.size - exits.size }
 
   exit = exits.last() else return list
   if exit.from >= list.size { return none }
@@ -406,5 +407,26 @@ proof fn real_changes_have_right_ids<T: Owned>(
 
   prove every j in 0..after.size {
     every i in 0..j { after[i].id != after[j].id }
+  }
+}
+
+// An entry's id is now in the list. If there were only exits, the last position is gone, and the
+// hit that stood there had to exit or move.
+pub proof fn changes_fit_only_once<T: Owned>(
+  changes: Changes<T>,
+  before: [Hit<T>],
+  after: [Hit<T>],
+) {
+  require changes.fit(before), changes.turns(before, after), not changes.are_empty()
+  claim not changes.fit(after)
+
+  if changes.entries.last() is some(entry) {
+    prove after[entry.to].id == entry.hit.id
+  } else if changes.exits.size > 0 {
+    prove after.size < before.size
+    prove exits_above(before.size - 1, changes.exits) > 0
+      or changes.exits[0].from == before.size - 1
+  } else {
+    prove changes.moves[0].from == changes.moves[0].to
   }
 }
