@@ -2,6 +2,8 @@
 // list, and `to` is one in the new list.
 import ./hits { Hit, ItemId, is_better, is_ranked }
 
+part changes_proofs
+
 pub data Exit { id: ItemId, from: Size }
 pub data Move { id: ItemId, from: Size, to: Size }
 pub data Entry<T: Owned> { hit: Hit<T>, to: Size }
@@ -339,94 +341,4 @@ spec fn with_entries<T: Owned>(list: [Hit<T>], entries: [Entry<T>]) -> [Hit<T>]?
   so_far = try with_entries(list, entries[..entries.size - 1])
   if entry.to > so_far.size { return none }
   so_far[..entry.to] + [entry.hit] + so_far[entry.to..]
-}
-
-proof fn exits_ignore_rest<T: Owned>(list: [Hit<T>], exits: [Exit], rest: [Hit<T>]) {
-  decreases exits.size
-  claim if without_exits(list, exits) is some(left) {
-    identical(without_exits(list + rest, exits), some(left + rest))
-  }
-
-  if exits.last() is some(exit) and exit.from < list.size {
-    shorter = list[..exit.from] + list[exit.from + 1..]
-    exits_ignore_rest(shorter, exits[..exits.size - 1], rest)
-  }
-}
-
-proof fn entries_ignore_rest<T: Owned>(list: [Hit<T>], entries: [Entry<T>], rest: [Hit<T>]) {
-  claim if with_entries(list, entries) is some(all) {
-    identical(with_entries(list + rest, entries), some(all + rest))
-  }
-
-  if entries.size > 0 { entries_ignore_rest(list, entries[..entries.size - 1], rest) }
-}
-
-proof fn ends_up_in_one_place<T: Owned>(
-  from: Int,
-  to: Int,
-  other: Int,
-  exits: [Exit],
-  entries: [Entry<T>],
-) {
-  require every j in 0..entries.size {
-    every i in 0..j { entries[i].to < entries[j].to }
-  }
-
-  require ends_up_at(from, to, exits, entries)
-  claim if ends_up_at(from, other, exits, entries) { other == to }
-
-  entries_need_room(min(to, other) + 1, max(to, other), entries)
-}
-
-proof fn entries_need_room<T: Owned>(start: Int, end: Int, entries: [Entry<T>]) {
-  require every j in 0..entries.size {
-    every i in 0..j { entries[i].to < entries[j].to }
-  }
-
-  claim entries_above(end, entries) - entries_above(start, entries) <= max(end - start, 0)
-
-  if entries.last() is some(last) {
-    entries_need_room(start, min(end, last.to), entries[..entries.size - 1])
-  }
-}
-
-proof fn real_changes_have_right_ids<T: Owned>(
-  changes: Changes<T>,
-  before: [Hit<T>],
-  after: [Hit<T>],
-) {
-  require is_ranked(before), is_ranked(after), are_consistent(before, after)
-  require are_consistent(before, before), are_consistent(after, after)
-  require changes.are_real(before, after), changes.are_in_order()
-  claim changes.agree_on_ids(before)
-  claim changes.give_no_id_twice()
-
-  prove every j in 0..before.size {
-    every i in 0..j { before[i].id != before[j].id }
-  }
-
-  prove every j in 0..after.size {
-    every i in 0..j { after[i].id != after[j].id }
-  }
-}
-
-// An entry's id is now in the list. If there were only exits, the last position is gone, and the
-// hit that stood there had to exit or move.
-pub proof fn changes_fit_only_once<T: Owned>(
-  changes: Changes<T>,
-  before: [Hit<T>],
-  after: [Hit<T>],
-) {
-  require changes.fit(before), changes.turns(before, after), not changes.are_empty()
-  claim not changes.fit(after)
-
-  if changes.entries.last() is some(entry) {
-    prove after[entry.to].id == entry.hit.id
-  } else if changes.exits.size > 0 {
-    prove after.size < before.size
-    prove exits_above(before.size - 1, changes.exits) > 0
-      or changes.exits[0].from == before.size - 1
-  } else {
-    prove changes.moves[0].from == changes.moves[0].to
-  }
 }
