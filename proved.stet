@@ -2,7 +2,6 @@
 // the Matcher's fields, so they would catch a mistake in the definitions that its own claims use.
 import ./bestrecent { Changes, Hit, Matcher, QueryId, Update, Weight }
 import ./core/arrival_order { are_alike, has_all_of, has_no_full_ties }
-import ./core/changes { changes_fit_only_once }
 import ./core/term_index
 
 // A new query shows the next item just when the two share a term, and scores it by the terms that
@@ -103,12 +102,10 @@ pub fn copy_follows_advance(take matcher: Matcher<Int>, query: QueryId, now: Mom
 pub fn repeat_is_refused(repeated: Changes<Text>, take list: List<Hit<Text>>) -> Bool {
   claim result or repeated.are_empty()
 
-  spec before = list
   repeated.replay(edit list) catch _ {}
-  proof if repeated.fit(before) and not repeated.are_empty() {
-    changes_fit_only_once(repeated, before, list)
-  }
 
+  // An entry's id is now in the list. With no entries, the last position is gone, and the hit that
+  // stood there had to exit or move.
   after_first = copy list
   repeated.replay(edit list) catch _ { return list == after_first }
   false

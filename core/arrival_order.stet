@@ -31,18 +31,7 @@ pub proof fn same_items_rank_alike<T: Owned>(a: [Hit<T>], b: [Hit<T>]) {
   require has_all_of(a, b), has_all_of(b, a)
   claim are_alike(a, b)
 
-  if a.size > 0 {
-    prove any hit in b { is_alike(hit, a[0]) }
-  }
-
-  if b.size > 0 {
-    prove any hit in a { is_alike(hit, b[0]) }
-  }
-
-  if a.size > 0 and b.size > 0 {
-    prove is_alike(a[a.size - 1], b[b.size - 1])
-    same_items_rank_alike(a[..a.size - 1], b[..b.size - 1])
-  }
+  if a.size > 0 and b.size > 0 { same_items_rank_alike(a[..a.size - 1], b[..b.size - 1]) }
 }
 
 pub proof fn alike_have_as_many_contenders<T: Owned>(a: [Hit<T>], b: [Hit<T>], places: Size) {

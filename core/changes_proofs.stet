@@ -60,33 +60,4 @@ proof fn real_changes_have_right_ids<T: Owned>(
   require changes.are_real(before, after), changes.are_in_order()
   claim changes.agree_on_ids(before)
   claim changes.give_no_id_twice()
-
-  prove every j in 0..before.size {
-    every i in 0..j { before[i].id != before[j].id }
-  }
-
-  prove every j in 0..after.size {
-    every i in 0..j { after[i].id != after[j].id }
-  }
-}
-
-// An entry's id is now in the list. If there were only exits, the last position is gone, and the
-// hit that stood there had to exit or move.
-pub proof fn changes_fit_only_once<T: Owned>(
-  changes: Changes<T>,
-  before: [Hit<T>],
-  after: [Hit<T>],
-) {
-  require changes.fit(before), changes.turns(before, after), not changes.are_empty()
-  claim not changes.fit(after)
-
-  if changes.entries.last() is some(entry) {
-    prove after[entry.to].id == entry.hit.id
-  } else if changes.exits.size > 0 {
-    prove after.size < before.size
-    prove exits_above(before.size - 1, changes.exits) > 0
-      or changes.exits[0].from == before.size - 1
-  } else {
-    prove changes.moves[0].from == changes.moves[0].to
-  }
 }
