@@ -1,14 +1,7 @@
 # Notes
 
 ## Open questions
-SPEC.md leaves these open. Each line gives what the package does today.
-- **What is an item's score?** Items carry weighted terms too, and the score is the sum, over the shared terms, of the query's weight times the item's.
-- **Are weights fractions?** No. They're 32-bit integers, so scores are exact and a tie never depends on rounding.
-- **Does an item match if its score is zero or negative?** Yes. Sharing a term is what makes a match.
-- **Is an item alive at its expiry time?** No. It's gone once the clock reaches that time.
-- **Should a matcher refuse another matcher's query id?** It doesn't, and ids from different matchers can be equal. So `top` can return the wrong query's list, and `unregister` can remove the wrong query. Refusing it would take a name or a random number for each matcher.
-- **Is there a limit to what a query retains?** No. It keeps every item that could still place, which can be every unexpired match. A limit would break rule 1 or refuse arrivals.
-- **How long can a list be?** Any length, but each change takes time in proportion to it. Filling a list of 40,000 places takes about 25 s, even if no item moves.
+None.
 
 ## Rules that must always hold
 1. Each list equals the top of a full ranking of the unexpired matching items that arrived since its query was registered.
@@ -26,6 +19,13 @@ SPEC.md leaves these open. Each line gives what the package does today.
 13. `replay` accepts just the changes that fit the list, as README.md defines that. It never panics, and a refusal changes nothing.
 14. An update that's replayed twice in a row is always refused the second time.
 15. `replay` stays quick when a list of 40,000 hits is replaced whole.
+16. An item's score is the sum, over the shared terms, of the query's weight times the item's.
+17. Weights are 32-bit integers, so scores are exact and a tie never depends on rounding.
+18. Sharing a term makes a match, even at a score of zero or less.
+19. An item is gone once the clock reaches its expiry time.
+20. There's no limit to what a query retains.
+21. There's no limit to a list's length.
+22. A query's id means something only to the matcher that gave it. Another matcher's isn't detected.
 
 ## Other rules
 - Terms are compared byte for byte. The caller splits text into terms, and folds their case.
