@@ -131,12 +131,11 @@ pub fn Matcher.add(
     invariant every other: QueryId { @rankings.has(other) == (old @rankings).has(other) }
     invariant every other, list in @rankings {
       if scores.has(other) and not _rest.has(other) {
-        list.has_gained((old @rankings)[other], Hit {
-          id,
-          score: scores[other],
-          expires,
-          item: shared_item,
-        })
+        list.has_gained(
+          (old @rankings)[other],
+          Hit { id, score: scores[other], expires, item: shared_item },
+          is_final: true,
+        )
       } else {
         identical(list, (old @rankings)[other])
       }
@@ -145,7 +144,8 @@ pub fn Matcher.add(
     proof schedule.is_no_larger_than(@expiries, SpecMap.of(@rankings).keys())
     edit list = @rankings[query]
     was_due = list.next_expiry()
-    changed = list.offer(Hit { id, score, expires, item: shared_item }) else continue
+    changed =
+      list.offer(Hit { id, score, expires, item: shared_item }, is_final: true) else continue
     @expiries.move(query, from: was_due, to: list.next_expiry())
     updates.push(Update { query, changes: changed })
   }
@@ -241,7 +241,7 @@ pub fn Matcher.retained(self, query: QueryId) -> Size? {
   claim never panics
   claim terminates
   claim if result is some(count) {
-    count == contenders(@full_ranking(query), @places(query)).size
+    count == contenders(@full_ranking(query), @places(query), SpecSet<ItemId>()).size
   }
 
   list = try @rankings.get(query)

@@ -1,6 +1,6 @@
 // What a user of the package can count on, in terms of the calls that they make. These don't name
 // the Matcher's fields, so they would catch a mistake in the definitions that its own claims use.
-import ./bestrecent { Changes, Hit, Matcher, QueryId, Update, Weight }
+import ./bestrecent { Changes, Hit, ItemId, Matcher, QueryId, Update, Weight }
 import ./core/arrival_order { are_alike, has_all_of, has_no_full_ties }
 import ./core/term_index
 
@@ -60,7 +60,13 @@ pub proof fn order_of_arrival_is_ignored(one: Matcher<Text>, other: Matcher<Text
   claim one.retained(query) == other.retained(query)
 
   arrival_order.same_items_rank_alike(ours, theirs)
-  arrival_order.alike_have_as_many_contenders(ours, theirs, one.places(query))
+  arrival_order.alike_have_as_many_contenders(
+    ours,
+    theirs,
+    one.places(query),
+    SpecSet<ItemId>(),
+    SpecSet<ItemId>(),
+  )
 }
 
 // A copy of a list that's kept from the updates alone stays equal to the real one.

@@ -1,6 +1,6 @@
 // Why the order in which items arrive decides nothing but a tie of both score and expiry. That
 // order only shows in their ids, so these definitions compare hits without them.
-import ./hits { Hit, is_ranked }
+import ./hits { Hit, ItemId, is_ranked }
 import ./ranking { contenders, overtakers }
 
 pub spec fn is_alike<T: Owned>(a: Hit<T>, b: Hit<T>) -> Bool {
@@ -34,9 +34,18 @@ pub proof fn same_items_rank_alike<T: Owned>(a: [Hit<T>], b: [Hit<T>]) {
   if a.size > 0 and b.size > 0 { same_items_rank_alike(a[..a.size - 1], b[..b.size - 1]) }
 }
 
-pub proof fn alike_have_as_many_contenders<T: Owned>(a: [Hit<T>], b: [Hit<T>], places: Size) {
+pub proof fn alike_have_as_many_contenders<T: Owned>(
+  a: [Hit<T>],
+  b: [Hit<T>],
+  places: Size,
+  a_provisional: SpecSet<ItemId>,
+  b_provisional: SpecSet<ItemId>,
+) {
   require is_ranked(a), is_ranked(b), are_alike(a, b)
-  claim contenders(a, places).size == contenders(b, places).size
+  require every i in 0..a.size { a_provisional.has(a[i].id) == b_provisional.has(b[i].id) }
+  claim contenders(a, places, a_provisional).size == contenders(b, places, b_provisional).size
 
-  prove every i in 0..a.size { overtakers(a, a[i]) == overtakers(b, b[i]) }
+  prove every i in 0..a.size {
+    overtakers(a, a[i], a_provisional) == overtakers(b, b[i], b_provisional)
+  }
 }

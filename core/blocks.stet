@@ -2,40 +2,49 @@
 // can't affect any of them returns without reading them.
 import ./hits { Hit }
 
-pub data Candidate<T: Owned> { hit: Hit<T>, times_overtaken: Size }
+// A hit that isn't final may yet be withdrawn, so it overtakes nothing.
+pub data Candidate<T: Owned> { hit: Hit<T>, is_final: Bool, times_overtaken: Size }
 
 // A wider range would give the same answers, but more slowly, so each change works it out again.
 pub type Block<T: Owned> {
   pub readonly candidates: List<Candidate<T>>,
   earliest: Moment,
-  latest: Moment,
+  latest_final: Moment?,
 }
-  claim every candidate in @candidates { @earliest <= candidate.hit.expires <= @latest }
+  claim every candidate in @candidates { @earliest <= candidate.hit.expires }
+  claim every candidate in @candidates {
+    if candidate.is_final {
+      @latest_final is some(latest) and candidate.hit.expires <= latest
+    }
+  }
 
 // The range of an empty block means nothing.
 pub fn Block.of(take candidates: List<Candidate<T>>) -> Block<T> {
   claim identical(result.candidates, old candidates)
 
-  var earliest = candidates.first()?.hit.expires else Moment.epoch(), latest = earliest
+  var earliest = candidates.first()?.hit.expires else Moment.epoch()
+  var latest_final: Moment? = none
   for candidate in candidates {
-    earliest = min(earliest, candidate.hit.expires)
-    latest = max(latest, candidate.hit.expires)
+    expires = candidate.hit.expires
+    earliest = min(earliest, expires)
+    if candidate.is_final { latest_final = max(latest_final else expires, expires) }
   }
 
-  Block { candidates, earliest, latest }
+  Block { candidates, earliest, latest_final }
 }
 
-// Counts the hits before `end` that live at least until `time`.
+// Counts the final hits before `end` that live at least until `time`.
 pub fn Block.count_lasting(self, end: Size, time: Moment) -> Size {
   require end <= @candidates.size
   claim result == lasting_in(@candidates[..end], time)
 
-  if @latest < time { return 0 }
-  @candidates[..end].count(candidate => candidate.hit.expires >= time)
+  latest = @latest_final else return 0
+  if latest < time { return 0 }
+  @candidates[..end].count(candidate => candidate.is_final and candidate.hit.expires >= time)
 }
 
-// Counts a better hit against the candidates from `start` on, and discards those that can no longer
-// place.
+// Counts a better final hit against the candidates from `start` on, and discards those that can no
+// longer place.
 pub fn Block.overtake(edit self, start: Size, expires: Moment, places: Size) {
   proved require start <= @candidates.size, are_hopeful(@candidates, places)
   claim identical(
@@ -102,12 +111,12 @@ pub spec fn are_hopeful<T: Owned>(candidates: [Candidate<T>], places: Size) -> B
   every candidate in candidates { candidate.times_overtaken < places }
 }
 
-// Counts the candidates that live at least until `time`.
+// Counts the final candidates that live at least until `time`.
 pub spec fn lasting_in<T: Owned>(candidates: [Candidate<T>], time: Moment) -> Int {
-  candidates.count(candidate => candidate.hit.expires >= time)
+  candidates.count(candidate => candidate.is_final and candidate.hit.expires >= time)
 }
 
-// The candidates that are left after a better hit arrives.
+// The candidates that are left after a better final hit arrives.
 pub spec fn overtaken<T: Owned>(
   worse: [Candidate<T>],
   expires: Moment,

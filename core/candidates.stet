@@ -57,15 +57,21 @@ pub fn Candidates.position_of(self, hit: Hit<T>) -> Size {
 }
 
 // Adds a hit unless it's already been overtaken `places` times, and discards those that now have.
-pub fn Candidates.insert(edit self, position: Size, take hit: Hit<T>, places: Size) {
+pub fn Candidates.insert(
+  edit self,
+  position: Size,
+  take hit: Hit<T>,
+  is_final: Bool,
+  places: Size,
+) {
   proved require position <= @all().size
   proved require are_hopeful(@all(), places)
-  claim identical(@all(), inserted((old self).all(), position, old hit, places))
+  claim identical(@all(), inserted((old self).all(), position, old hit, is_final, places))
 
   expires = hit.expires
   if @blocks.is_empty() {
     if places > 0 {
-      @blocks = [Block.of([Candidate { hit, times_overtaken: 0 }])]
+      @blocks = [Block.of([Candidate { hit, is_final, times_overtaken: 0 }])]
     }
 
     return
@@ -92,7 +98,7 @@ pub fn Candidates.insert(edit self, position: Size, take hit: Hit<T>, places: Si
   if times_overtaken >= places { return }
 
   proof each_block_is_hopeful(@blocks, places)
-  insert_at(edit @blocks, at, offset, Candidate { hit, times_overtaken }, places)
+  insert_at(edit @blocks, at, offset, Candidate { hit, is_final, times_overtaken }, places)
   split_if_full(edit @blocks, at)
   drop_empty(edit @blocks)
 }
@@ -106,8 +112,8 @@ pub fn Candidates.expire(edit self, now: Moment) {
   drop_empty(edit @blocks)
 }
 
-// Puts a candidate in a block, and counts it against all those below it. This may leave that block
-// too full, and later ones empty.
+// Puts a candidate in a block, and if it's final, counts it against all those below it. This may
+// leave that block too full, and later ones empty.
 fn insert_at<T: Owned>(
   edit blocks: [Block<T>],
   at: Size,
@@ -122,9 +128,9 @@ fn insert_at<T: Owned>(
     joined((old blocks)[..at])
       + (old blocks)[at].candidates[..offset]
       + [old candidate]
-      + overtaken(
+      + left_below(
+        old candidate,
         (old blocks)[at].candidates[offset..] + joined((old blocks)[at + 1..]),
-        (old candidate).hit.expires,
         places,
       ),
   )
@@ -132,9 +138,12 @@ fn insert_at<T: Owned>(
     blocks[i].candidates.size <= (old blocks)[i].candidates.size + Int(i == at)
   }
 
-  expires = candidate.hit.expires
-  overtake_all(edit blocks[at + 1..], expires, places)
-  blocks[at].overtake(offset, expires, places)
+  if candidate.is_final {
+    expires = candidate.hit.expires
+    overtake_all(edit blocks[at + 1..], expires, places)
+    blocks[at].overtake(offset, expires, places)
+  }
+
   blocks[at].insert(offset, candidate)
   proof joined_around(blocks, at)
 }
@@ -191,13 +200,21 @@ pub spec fn inserted<T: Owned>(
   candidates: [Candidate<T>],
   position: Int,
   hit: Hit<T>,
+  is_final: Bool,
   places: Size,
 ) -> [Candidate<T>] {
   require 0 <= position <= candidates.size
 
-  times_overtaken = candidates[..position].count(better => better.hit.expires >= hit.expires)
+  times_overtaken = lasting_in(candidates[..position], hit.expires)
   if times_overtaken >= places { return candidates }
-  candidates[..position]
-    + [Candidate { hit, times_overtaken }]
-    + overtaken(candidates[position..], hit.expires, places)
+  candidate = Candidate { hit, is_final, times_overtaken }
+  candidates[..position] + [candidate] + left_below(candidate, candidates[position..], places)
+}
+
+spec fn left_below<T: Owned>(
+  candidate: Candidate<T>,
+  worse: [Candidate<T>],
+  places: Size,
+) -> [Candidate<T>] {
+  if candidate.is_final { overtaken(worse, candidate.hit.expires, places) } else { worse }
 }

@@ -4,15 +4,16 @@ import ./hits { ItemId }
 fn at(seconds: Int) -> Moment { Moment.from_seconds(seconds) }
 
 // Does to one plain list what `Candidates.insert` does to its blocks.
-fn insert_plainly(edit list: List<Candidate<Int>>, hit: Hit<Int>, places: Size) {
+fn insert_plainly(edit list: List<Candidate<Int>>, hit: Hit<Int>, is_final: Bool, places: Size) {
   position = list.count(candidate => candidate.hit.outranks(hit))
-  times_overtaken = list[..position].count(better => better.hit.expires >= hit.expires)
+  times_overtaken =
+    list[..position].count(better => better.is_final and better.hit.expires >= hit.expires)
   if times_overtaken >= places { return }
   for edit worse in list[position..] {
-    if worse.hit.expires <= hit.expires { worse.times_overtaken += 1 }
+    if is_final and worse.hit.expires <= hit.expires { worse.times_overtaken += 1 }
   }
 
-  list.insert(position, Candidate { hit, times_overtaken })
+  list.insert(position, Candidate { hit, is_final, times_overtaken })
   list.retain(candidate => candidate.times_overtaken < places)
 }
 
@@ -27,6 +28,7 @@ fn random_hit(edit rng: random.Rng, id: Int) -> Hit<Int> {
 
 test "blocks that fill, split and empty hold just what one plain list would" {
   places = each(4, 12, 300)
+  provisional_in_ten = each(0, 7)
   var rng = random.new(each(0..2)), candidates = Candidates<Int>.new()
   var list = List<Candidate<Int>>(), most_blocks = 0
   for id in 0..2000 {
@@ -36,8 +38,9 @@ test "blocks that fill, split and empty hold just what one plain list would" {
       list.retain(candidate => candidate.hit.expires > now)
     } else {
       hit = random_hit(edit rng, id)
-      candidates.insert(candidates.position_of(hit), hit, places)
-      insert_plainly(edit list, hit, places)
+      is_final = id % 10 >= provisional_in_ten
+      candidates.insert(candidates.position_of(hit), hit, is_final, places)
+      insert_plainly(edit list, hit, is_final, places)
     }
 
     most_blocks = max(most_blocks, candidates.blocks.size)
@@ -55,12 +58,12 @@ test "one hit can empty every block" {
   var candidates = Candidates<Int>.new()
   for id in 0..1000 {
     hit = Hit<Int> { id: ItemId(id), score: -id, expires: at(id), item: Frozen.of(id) }
-    candidates.insert(candidates.position_of(hit), hit, places: 1)
+    candidates.insert(candidates.position_of(hit), hit, is_final: true, places: 1)
   }
 
   expect candidates.size() == 1000
   best = Hit<Int> { id: ItemId(1000), score: 0, expires: at(999), item: Frozen.of(1000) }
-  candidates.insert(candidates.position_of(best), best, places: 1)
+  candidates.insert(candidates.position_of(best), best, is_final: true, places: 1)
   expect candidates.best(1000) == [best] and candidates.blocks.size == 1
   candidates.expire(at(999))
   expect candidates.blocks.is_empty()

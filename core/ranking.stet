@@ -1,12 +1,12 @@
 // One query's list, and the hits below it that could still place.
 //
-// A hit is overtaken by each hit that outranks it and lives at least as long. Once that has
+// A hit is overtaken by each final hit that outranks it and lives at least as long. Once that has
 // happened as many times as the list has places, it can never place, and is discarded. What's left
 // is known as the k-skyband.
-import ./blocks { Candidate, overtaken }
+import ./blocks { Candidate, lasting_in, overtaken }
 import ./candidates { Candidates, inserted }
 import ./changes { Changes, are_consistent }
-import ./hits { Hit, is_better, is_ranked }
+import ./hits { Hit, ItemId, is_better, is_ranked }
 
 part ranking_proofs
 
@@ -21,10 +21,13 @@ pub type Ranking<T: Owned> {
 
   // The full ranking of every unexpired hit that was offered, which only the claims keep.
   pub readonly full: ProofOnly<List<Hit<T>>>,
+
+  // Which of those aren't final.
+  pub readonly provisional: ProofOnly<SpecSet<ItemId>> = proof_only(SpecSet<ItemId>()),
 }
   claim is_ranked(@full)
   claim are_consistent(@full, @full)
-  claim identical(@candidates.all(), skyband([], @full, @places))
+  claim identical(@candidates.all(), skyband([], @full, @places, @provisional))
   claim @due_at == @due()
 
 pub fn Ranking.new(places: Size) -> Ranking<T> {
@@ -37,20 +40,19 @@ pub fn Ranking.new(places: Size) -> Ranking<T> {
 pub fn Ranking.top(self) -> List<Hit<T>> {
   claim identical(result, @full_top())
 
-  proof skyband_starts_with_top(@full, @places)
+  proof skyband_starts_with_top(@full, @places, @provisional)
   @candidates.best(@places)
 }
 
 // Returns how many hits are retained, including those in the list.
 pub fn Ranking.retained(self) -> Size {
-  claim result == contenders(@full, @places).size
+  claim result == contenders(@full, @places, @provisional).size
 
   proof retains_just_the_contenders(self)
   @candidates.size()
 }
 
-// Returns the time at which a retained hit next expires. That's always one in the list, since a
-// candidate below it outlives one of those, or it would be gone.
+// Returns the time at which a hit in the list next expires.
 pub fn Ranking.next_expiry(self) -> Moment? {
   claim result == @due()
 
@@ -59,9 +61,9 @@ pub fn Ranking.next_expiry(self) -> Moment? {
 
 // Takes in a new hit, and discards those that can no longer place. Returns none if the list stays
 // as it was.
-pub fn Ranking.offer(edit self, take hit: Hit<T>) -> Changes<T>? {
+pub fn Ranking.offer(edit self, take hit: Hit<T>, is_final: Bool) -> Changes<T>? {
   proved require every earlier in @full { earlier.id < hit.id }
-  claim @has_gained(old self, old hit)
+  claim @has_gained(old self, old hit, is_final)
   claim every other in @full { other.id <= (old hit).id }
   claim every now: Moment {
     if (old self).is_current(now) and (old hit).expires > now { @is_current(now) }
@@ -76,11 +78,12 @@ pub fn Ranking.offer(edit self, take hit: Hit<T>) -> Changes<T>? {
   position = @candidates.position_of(hit)
   before = if position < @places { some(@top()) } else { none }
 
-  proof skyband_with_hit(@full, hit, @places, position)
-  proof skyband_starts_with_top(@full, @places)
+  @provisional = proof_only(marked(@provisional, hit.id, is_final))
+  proof skyband_with_hit(@full, hit, @places, position, @provisional)
+  proof skyband_starts_with_top(@full, @places, @provisional)
   @full = proof_only(with_hit(@full, hit))
-  @candidates.insert(position, hit, @places)
-  proof skyband_starts_with_top(@full, @places)
+  @candidates.insert(position, hit, is_final, @places)
+  proof skyband_starts_with_top(@full, @places, @provisional)
 
   old_list = try before
   after = @candidates.best(@places)
@@ -101,10 +104,10 @@ pub fn Ranking.expire(edit self, now: Moment) -> Changes<T> {
   claim if not (old self).is_current(now) { not result.are_empty() }
 
   before = @top()
-  proof skyband_of_unexpired(@full, now, @places)
+  proof skyband_of_unexpired(@full, now, @places, @provisional)
   @full = proof_only(unexpired(@full, now))
   @candidates.expire(now)
-  proof skyband_starts_with_top(@full, @places)
+  proof skyband_starts_with_top(@full, @places, @provisional)
   after = @candidates.best(@places)
   prove identical(after, @full[..min(@places, @full.size)])
   @due_at = first_to_expire(after)
@@ -121,20 +124,29 @@ fn first_to_expire<T: Owned>(hits: [Hit<T>]) -> Moment? {
 pub proof fn retains_just_the_contenders<T: Owned>(ranking: Ranking<T>) {
   claim identical(
     ranking.candidates.all().map(each => each.hit),
-    contenders(ranking.full, ranking.places),
+    contenders(ranking.full, ranking.places, ranking.provisional),
   )
 
-  skyband_is_contenders(ranking.full, ranking.full.size, ranking.places)
+  skyband_is_contenders(ranking.full, ranking.full.size, ranking.places, ranking.provisional)
 }
 
 // The claims are written in terms of these definitions.
 
-pub spec fn Ranking.has_gained(self, earlier: Ranking<T>, hit: Hit<T>) -> Bool {
-  @places == earlier.places and identical(@full, with_hit(earlier.full, hit))
+pub spec fn Ranking.has_gained(self, earlier: Ranking<T>, hit: Hit<T>, is_final: Bool) -> Bool {
+  @places == earlier.places
+    and identical(@full, with_hit(earlier.full, hit))
+    and identical(@provisional, marked(earlier.provisional, hit.id, is_final))
+}
+
+spec fn marked(provisional: SpecSet<ItemId>, id: ItemId, is_final: Bool) -> SpecSet<ItemId> {
+  if is_final { provisional.without(id) } else { provisional.with_key(id) }
 }
 
 pub spec fn Ranking.has_expired(self, earlier: Ranking<T>, now: Moment) -> Bool {
-  @places == earlier.places and identical(@full, unexpired(earlier.full, now)) and @is_current(now)
+  @places == earlier.places
+    and identical(@full, unexpired(earlier.full, now))
+    and identical(@provisional, earlier.provisional)
+    and @is_current(now)
 }
 
 // When the first hit in the list expires.
@@ -172,12 +184,21 @@ pub spec fn unexpired<T: Owned>(hits: [Hit<T>], now: Moment) -> [Hit<T>] {
   hits.filter(hit => hit.expires > now)
 }
 
-// The hits that would be in the list in the last moment of their lives, if no more came. Any other
-// has enough better ones above it for as long as it lives, and later arrivals only add to those.
-pub spec fn contenders<T: Owned>(hits: [Hit<T>], places: Size) -> [Hit<T>] {
-  hits.filter(hit => overtakers(hits, hit) < places)
+// The hits that would be in the list in the last moment of their lives, if no more came and the
+// other provisional ones were withdrawn. Any other has enough better final ones above it for as
+// long as it lives, and later calls only add to those.
+pub spec fn contenders<T: Owned>(
+  hits: [Hit<T>],
+  places: Size,
+  provisional: SpecSet<ItemId>,
+) -> [Hit<T>] {
+  hits.filter(hit => overtakers(hits, hit, provisional) < places)
 }
 
-pub spec fn overtakers<T: Owned>(hits: [Hit<T>], hit: Hit<T>) -> Int {
-  hits.count(other => is_better(other, hit) and other.expires >= hit.expires)
+pub spec fn overtakers<T: Owned>(hits: [Hit<T>], hit: Hit<T>, provisional: SpecSet<ItemId>) -> Int {
+  hits.count(
+    other => not provisional.has(other.id)
+      and is_better(other, hit)
+      and other.expires >= hit.expires
+  )
 }

@@ -9,7 +9,10 @@ fn hit_of(id: Int, score: Int, expires: Int) -> Hit<Int> {
 // Offers a hit for each score and expiry time. Their items are 0, 1, 2 and so on.
 fn ranking_of(places: Size, offers: [(Int, Int)]) -> Ranking<Int> {
   var ranking = Ranking<Int>.new(places)
-  for id, (score, expires) in offers { _ = ranking.offer(hit_of(id, score, expires)) }
+  for id, (score, expires) in offers {
+    _ = ranking.offer(hit_of(id, score, expires), is_final: true)
+  }
+
   ranking
 }
 
@@ -33,6 +36,16 @@ test "a hit is discarded once enough better ones live at least as long" {
   expect ranking_of(2, [(3, 10), (2, 10), (1, 10)]).retained() == 2
 }
 
+test "a provisional hit overtakes nothing, but can be overtaken" {
+  var ranking = ranking_of(1, [(2, 10)])
+  _ = ranking.offer(hit_of(1, 5, 10), is_final: false)
+  expect ranking.listed() == [1] and ranking.retained() == 2
+  expect ranking.offer(hit_of(2, 1, 10), is_final: false) is none
+  expect ranking.retained() == 2
+  _ = ranking.offer(hit_of(3, 6, 10), is_final: true)
+  expect ranking.listed() == [3] and ranking.retained() == 1
+}
+
 type Small = Int where 0 <= it <= 5
 type Step = offer(Small, Small) | wait(Small)
 
@@ -46,7 +59,7 @@ test "it retains exactly the hits that would place if no more came" (
     match step {
       :offer(score, life) => {
         hit = hit_of(id, score, now + 1 + life)
-        if ranking.offer(hit) is some(changes) { changes.replay(edit replayed) }
+        if ranking.offer(hit, is_final: true) is some(changes) { changes.replay(edit replayed) }
         alive.push(hit)
       }
       :wait(seconds) => {
