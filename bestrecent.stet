@@ -8,8 +8,8 @@ pub module
 import ./core/changes
 import ./core/hits { is_ranked }
 import ./core/ranking { Ranking, contenders, unexpired, with_hit }
-import ./core/schedule { Schedule }
 import ./core/term_index { TermIndex }
+import ./core/timetable { Deadlines, Timetable }
 
 pub type QueryId = term_index.QueryId
 pub type Weight = term_index.Weight
@@ -37,7 +37,7 @@ pub type Matcher<T: Owned> {
   pub readonly now: Moment,
   index: TermIndex = TermIndex.new(),
   rankings: Map<QueryId, Ranking<T>> = Map(),
-  expiries: Schedule = Schedule.new(),
+  expiries: Timetable = Timetable.new(),
   queries_registered: Int = 0,
   items_added: Int = 0,
 }
@@ -89,10 +89,9 @@ pub fn Matcher.unregister(edit self, query: QueryId) -> Bool {
   claim never panics
   claim terminates
 
-  proof schedule.is_no_larger_than(@expiries, SpecMap.of(@rankings).keys())
   removed = @rankings.swap_remove(query) else return false
   @index.remove(query)
-  @expiries.move(query, from: removed.next_expiry(), to: none)
+  @expiries.move(query, from: removed.deadlines, to: Deadlines {})
   true
 }
 
@@ -113,8 +112,29 @@ pub fn Matcher.add(
     if identical(shared.value, old item) { @has_taken_in(shared, terms, expires, old self) }
   }
 
+  @take_in(item, terms, expires, is_final: true).1
+}
+
+// Like `add`, but the item is provisional, so it's never a reason to discard another. Returns its
+// id, and the updates.
+pub fn Matcher.add_provisional(
+  edit self,
+  take item: T,
+  terms: [(Str, Weight)],
+  expires: Moment,
+) -> (ItemId, List<Update<T>>) {
+  @take_in(item, terms, expires, is_final: false)
+}
+
+fn Matcher.take_in(
+  edit self,
+  take item: T,
+  terms: [(Str, Weight)],
+  expires: Moment,
+  is_final: Bool,
+) -> (ItemId, List<Update<T>>) {
   id = ItemId(next_number(edit @items_added))
-  if expires <= @now { return [] }
+  if expires <= @now { return (id, []) }
 
   shared_item = Frozen.of(item)
   var updates = List<Update<T>>()
@@ -134,24 +154,22 @@ pub fn Matcher.add(
         list.has_gained(
           (old @rankings)[other],
           Hit { id, score: scores[other], expires, item: shared_item },
-          is_final: true,
+          is_final,
         )
       } else {
         identical(list, (old @rankings)[other])
       }
     }
 
-    proof schedule.is_no_larger_than(@expiries, SpecMap.of(@rankings).keys())
     edit list = @rankings[query]
-    was_due = list.next_expiry()
-    changed =
-      list.offer(Hit { id, score, expires, item: shared_item }, is_final: true) else continue
-    @expiries.move(query, from: was_due, to: list.next_expiry())
-    updates.push(Update { query, changes: changed })
+    was_due = list.deadlines
+    report = list.offer(Hit { id, score, expires, item: shared_item }, is_final)
+    @expiries.move(query, from: was_due, to: list.deadlines)
+    if report is some(changed) { updates.push(Update { query, changes: changed }) }
   }
 
   updates.sort_by(update => update.query)
-  updates
+  (id, updates)
 }
 
 // Moves the clock forward, and drops the items that expire at or before `now`. Returns one update
@@ -184,7 +202,7 @@ pub fn Matcher.advance(edit self, now: Moment) -> List<Update<T>> fails ClockWen
   @now = now
 
   var updates = List<Update<T>>()
-  while @expiries.first() is some((due, query)) and due <= now {
+  while @expiries.next_due(now) is some(query) {
     decreases @rankings.entry_list().count(entry => not entry.value.is_current(now))
     invariant are_reported(updates, old @rankings, @rankings)
     invariant every update in updates {
@@ -203,15 +221,13 @@ pub fn Matcher.advance(edit self, now: Moment) -> List<Update<T>> fails ClockWen
       every hit in list.full { Int(hit.id) < @items_added }
     }
 
-    proof schedule.is_no_larger_than(@expiries, SpecMap.of(@rankings).keys())
     spec earlier = @rankings
     prove earlier.has(query) and not earlier[query].is_current(now)
     edit list = @rankings[query]
-    update = Update { query, changes: list.expire(now) }
-    @expiries.move(query, from: due, to: list.next_expiry())
-    prove @rankings[query].is_current(now)
-    proof one_more_is_reported(updates, update, old @rankings, earlier, @rankings)
-    updates.push(update)
+    was_due = list.deadlines
+    report = list.expire(now)
+    @expiries.move(query, from: was_due, to: list.deadlines)
+    if report is some(changed) { updates.push(Update { query, changes: changed }) }
   }
 
   updates.sort_by(update => update.query)
@@ -269,7 +285,7 @@ pub fn Matcher.next_expiry(self) -> Moment? {
   claim if result is some(time) { time > @now }
 
   proof lists_are_current(self)
-  (try @expiries.first()).0
+  (try @expiries.listed.first()).0
 }
 
 // Returns the count, and adds one to it. This panics only after 2^63 - 1 calls.
@@ -373,12 +389,10 @@ spec fn are_in_order<T: Owned>(updates: [Update<T>]) -> Bool {
   }
 }
 
-// Whether the schedule has each list's next expiry, and nothing else.
-spec fn is_in_step<T: Owned>(expiries: Schedule, rankings: Map<QueryId, Ranking<T>>) -> Bool {
+// Whether the timetable has each list's deadlines, and nothing else.
+spec fn is_in_step<T: Owned>(expiries: Timetable, rankings: Map<QueryId, Ranking<T>>) -> Bool {
   every query: QueryId {
-    every time: Moment {
-      expiries.has(time, query) == (rankings.get(query) is some(list) and list.due() == time)
-    }
+    expiries.has(query, rankings.get(query)?.deadlines else Deadlines {})
   }
 }
 
@@ -387,7 +401,7 @@ proof fn listed_hits_are_scheduled<T: Owned>(matcher: Matcher<T>, query: QueryId
     matcher.rankings.get(query) is some(list)
       and list.due() is some(time)
       and time <= hit.expires
-      and matcher.expiries.has(time, query)
+      and matcher.expiries.listed.has(time, query)
   }
 
   lists_are_current(matcher)

@@ -5,13 +5,15 @@ import ./hits { Hit }
 // A hit that isn't final may yet be withdrawn, so it overtakes nothing.
 pub data Candidate<T: Owned> { hit: Hit<T>, is_final: Bool, times_overtaken: Size }
 
-// A wider range would give the same answers, but more slowly, so each change works it out again.
+// Each change works the range out again.
 pub type Block<T: Owned> {
   pub readonly candidates: List<Candidate<T>>,
-  earliest: Moment,
+  pub readonly earliest: Moment,
   latest_final: Moment?,
 }
   claim every candidate in @candidates { @earliest <= candidate.hit.expires }
+  claim @candidates.is_empty()
+    or any candidate in @candidates { @earliest == candidate.hit.expires }
   claim every candidate in @candidates {
     if candidate.is_final {
       @latest_final is some(latest) and candidate.hit.expires <= latest

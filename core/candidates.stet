@@ -39,6 +39,13 @@ pub fn Candidates.best(self, count: Size) -> List<Hit<T>> {
   best
 }
 
+// Returns when a hit first expires, whether it's in the list or waits below it.
+pub fn Candidates.first_expiry(self) -> Moment? {
+  claim is_first_expiry(result, @all())
+
+  @blocks.min_by(block => block.earliest)?.earliest
+}
+
 // Returns where a new hit belongs.
 pub fn Candidates.position_of(self, hit: Hit<T>) -> Size {
   claim result <= @all().size
@@ -194,6 +201,12 @@ spec fn joined<T: Owned>(blocks: [Block<T>]) -> [Candidate<T>] {
 
 spec fn first_hits<T: Owned>(candidates: [Candidate<T>], count: Size) -> [Hit<T>] {
   candidates[..min(count, candidates.size)].map(candidate => candidate.hit)
+}
+
+pub spec fn is_first_expiry<T: Owned>(first: Moment?, candidates: [Candidate<T>]) -> Bool {
+  time = first else return candidates.size == 0
+  (any candidate in candidates { candidate.hit.expires == time })
+    and (every candidate in candidates { candidate.hit.expires >= time })
 }
 
 pub spec fn inserted<T: Owned>(

@@ -4,9 +4,10 @@
 // happened as many times as the list has places, it can never place, and is discarded. What's left
 // is known as the k-skyband.
 import ./blocks { Candidate, lasting_in, overtaken }
-import ./candidates { Candidates, inserted }
+import ./candidates { Candidates, inserted, is_first_expiry }
 import ./changes { Changes, are_consistent }
 import ./hits { Hit, ItemId, is_better, is_ranked }
+import ./timetable { Deadlines }
 
 part ranking_proofs
 
@@ -16,8 +17,8 @@ pub type Ranking<T: Owned> {
   // These are in order of rank, so the first of them are the list.
   candidates: Candidates<T>,
 
-  // When the first hit in the list expires. Every arrival asks, so it's kept.
-  due_at: Moment?,
+  // Every arrival asks for these, so they're kept.
+  pub readonly deadlines: Deadlines = Deadlines {},
 
   // The full ranking of every unexpired hit that was offered, which only the claims keep.
   pub readonly full: ProofOnly<List<Hit<T>>>,
@@ -28,12 +29,13 @@ pub type Ranking<T: Owned> {
   claim is_ranked(@full)
   claim are_consistent(@full, @full)
   claim identical(@candidates.all(), skyband([], @full, @places, @provisional))
-  claim @due_at == @due()
+  claim @deadlines.listed == @due()
+  claim is_first_expiry(@deadlines.waiting else @deadlines.listed, @candidates.all())
 
 pub fn Ranking.new(places: Size) -> Ranking<T> {
   claim result.places == places and result.full.size == 0
 
-  Ranking { places, candidates: Candidates.new(), due_at: none, full: proof_only([]) }
+  Ranking { places, candidates: Candidates.new(), full: proof_only([]) }
 }
 
 // Returns the list, best first.
@@ -52,13 +54,6 @@ pub fn Ranking.retained(self) -> Size {
   @candidates.size()
 }
 
-// Returns the time at which a hit in the list next expires.
-pub fn Ranking.next_expiry(self) -> Moment? {
-  claim result == @due()
-
-  @due_at
-}
-
 // Takes in a new hit, and discards those that can no longer place. Returns none if the list stays
 // as it was.
 pub fn Ranking.offer(edit self, take hit: Hit<T>, is_final: Bool) -> Changes<T>? {
@@ -69,11 +64,7 @@ pub fn Ranking.offer(edit self, take hit: Hit<T>, is_final: Bool) -> Changes<T>?
     if (old self).is_current(now) and (old hit).expires > now { @is_current(now) }
   }
 
-  claim if result is some(changes) {
-    changes.describe((old self).full_top(), @full_top()) and not changes.are_empty()
-  } else {
-    identical(@full_top(), (old self).full_top())
-  }
+  claim is_report_of(result, (old self).full_top(), @full_top())
 
   position = @candidates.position_of(hit)
   before = if position < @places { some(@top()) } else { none }
@@ -85,33 +76,46 @@ pub fn Ranking.offer(edit self, take hit: Hit<T>, is_final: Bool) -> Changes<T>?
   @candidates.insert(position, hit, is_final, @places)
   proof skyband_starts_with_top(@full, @places, @provisional)
 
-  old_list = try before
-  after = @candidates.best(@places)
-  prove identical(after, @full[..min(@places, @full.size)])
-  @due_at = first_to_expire(after)
-  Changes.between(old_list, after)
+  finish_change(edit @deadlines, @candidates, @places, before)
 }
 
 // Drops the hits that have expired. No count changes, since a hit never expires before one that it
-// has overtaken.
-pub fn Ranking.expire(edit self, now: Moment) -> Changes<T> {
+// has overtaken. Returns none if the list stays as it was.
+pub fn Ranking.expire(edit self, now: Moment) -> Changes<T>? {
   claim @has_expired(old self, now)
   claim every hit in @full {
     any earlier in old @full { earlier.id == hit.id }
   }
 
-  claim result.describe((old self).full_top(), @full_top())
-  claim if not (old self).is_current(now) { not result.are_empty() }
+  claim is_report_of(result, (old self).full_top(), @full_top())
+  claim (result is not none) == ((old self).due() is some(time) and time <= now)
 
-  before = @top()
+  before = if @deadlines.listed is some(time) and time <= now { some(@top()) } else { none }
   proof skyband_of_unexpired(@full, now, @places, @provisional)
   @full = proof_only(unexpired(@full, now))
   @candidates.expire(now)
   proof skyband_starts_with_top(@full, @places, @provisional)
-  after = @candidates.best(@places)
-  prove identical(after, @full[..min(@places, @full.size)])
-  @due_at = first_to_expire(after)
-  Changes.between(before, after)
+  finish_change(edit @deadlines, @candidates, @places, before)
+}
+
+// Brings the deadlines up to date with the candidates, and returns how the list has changed.
+// `before` is the old list, or none if the change was all below it.
+fn finish_change<T: Owned>(
+  edit deadlines: Deadlines,
+  candidates: Candidates<T>,
+  places: Size,
+  before: List<Hit<T>>?,
+) -> Changes<T>? {
+  var changed: Changes<T>? = none
+  if before is some(old_list) {
+    after = candidates.best(places)
+    deadlines.listed = first_to_expire(after)
+    changed = Changes.between(old_list, after)
+  }
+
+  first = candidates.first_expiry()
+  deadlines.waiting = if first == deadlines.listed { none } else { first }
+  changed
 }
 
 fn first_to_expire<T: Owned>(hits: [Hit<T>]) -> Moment? {
@@ -152,8 +156,12 @@ pub spec fn Ranking.has_expired(self, earlier: Ranking<T>, now: Moment) -> Bool 
 // When the first hit in the list expires.
 pub spec fn Ranking.due(self) -> Moment? { earliest_expiry(@full_top()) }
 
-pub spec fn Ranking.is_current(self, now: Moment) -> Bool {
-  if @due() is some(time) { time > now }
+pub spec fn Ranking.is_current(self, now: Moment) -> Bool { @deadlines.are_after(now) }
+
+// Whether these are exactly the changes from one list to the other, or none if there aren't any.
+pub spec fn is_report_of<T: Owned>(report: Changes<T>?, before: [Hit<T>], after: [Hit<T>]) -> Bool {
+  changed = report else return identical(after, before)
+  changed.describe(before, after) and not changed.are_empty()
 }
 
 spec fn earliest_expiry<T: Owned>(hits: [Hit<T>]) -> Moment? {

@@ -25,9 +25,9 @@ test "the higher score comes first, then the later expiry, and then the later ar
 
 test "a worse hit that lives longer waits for its turn" {
   var ranking = ranking_of(1, [(9, 10), (5, 20)])
-  expect ranking.listed() == [0] and ranking.next_expiry() == at(10)
+  expect ranking.listed() == [0] and ranking.deadlines.listed == at(10)
   _ = ranking.expire(at(10))
-  expect ranking.listed() == [1] and ranking.next_expiry() == at(20)
+  expect ranking.listed() == [1] and ranking.deadlines.listed == at(20)
 }
 
 test "a hit is discarded once enough better ones live at least as long" {
@@ -64,7 +64,7 @@ test "it retains exactly the hits that would place if no more came" (
       }
       :wait(seconds) => {
         now += seconds
-        ranking.expire(at(now)).replay(edit replayed)
+        if ranking.expire(at(now)) is some(changes) { changes.replay(edit replayed) }
         alive.retain(hit => hit.expires > at(now))
       }
     }
@@ -81,6 +81,6 @@ test "it retains exactly the hits that would place if no more came" (
 
     retained = ranking.candidates.best(steps.size)
     expect retained == alive.filter(hit => will_place.has(hit.id))
-    expect ranking.next_expiry() == retained.map(hit => hit.expires).min()
+    expect ranking.deadlines.listed == retained.map(hit => hit.expires).min()
   }
 }

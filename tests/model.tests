@@ -1,20 +1,26 @@
-// Compares the package, as its users see it, with a model that's written from SPEC.md. The model
-// keeps every item forever, and ranks them all whenever it's asked.
-import bestrecent { Changes, Hit, Matcher, QueryId, Update, Weight }
+// Compares the package, as its users see it, with a model that's written from SPEC.md and
+// NOTES.md. The model keeps every item forever, and ranks them all whenever it's asked.
+import bestrecent { Changes, Hit, ItemId, Matcher, QueryId, Update, Weight }
 import random
 
 type Word = tide | storm | ferry
 type Small = Int where 0 <= it <= 6
 data Term { word: Word, weight: Weight }
 
-type Step = register(List<Term>, Small) | unregister(Small) | add(List<Term>, Small) | wait(Small)
+type Step =
+  | register(List<Term>, Small)
+  | unregister(Small)
+  | add(List<Term>, Small)
+  | add_provisional(List<Term>, Small)
+  | wait(Small)
 
-data Arrival { terms: List<Term>, expires: Int }
+type Status = final | provisional
+data Arrival { terms: List<Term>, expires: Int, status: Status }
 data Query { id: QueryId, terms: List<Term>, places: Size, first_arrival: Size }
 data Model { now: Int = 0, arrivals: List<Arrival> = [], queries: List<Query> = [] }
 
-// Returns the number and score of each arrival that's in the query's list at that time.
-fn Model.list_at(self, query: Query, time: Int) -> List<(Int, i128)> {
+// Returns the number and score of each arrival that the query ranks at that time, best first.
+fn Model.ranking_at(self, query: Query, time: Int) -> List<(Int, i128)> {
   var ranked = List<(Int, i128)>()
   for number in query.first_arrival..@arrivals.size {
     arrival = @arrivals[number]
@@ -31,17 +37,33 @@ fn Model.list_at(self, query: Query, time: Int) -> List<(Int, i128)> {
   }
 
   ranked.sort_by(((number, score)) => (-score, -@arrivals[number].expires, -number))
-  copy ranked.first_items(query.places)
+  ranked
 }
 
-// Counts the arrivals that would be in the list, now or later, if no more came.
+fn Model.list(self, query: Query) -> List<(Int, i128)> {
+  copy @ranking_at(query, @now).first_items(query.places)
+}
+
+// Counts the arrivals that would be in the list, now or later, if no more came and the provisional
+// ones above them were withdrawn.
 fn Model.could_place(self, query: Query) -> Int {
   var numbers = Set<Int>()
   for time in @now..=@now + 6 {
-    for (number, _) in @list_at(query, time) { numbers.add(number) }
+    var places_left = query.places
+    for (number, _) in @ranking_at(query, time) {
+      if places_left == 0 { break }
+      numbers.add(number)
+      if @arrivals[number].status == :final { places_left -= 1 }
+    }
   }
 
   numbers.size
+}
+
+// Returns the new arrival's number.
+fn Model.add(edit self, terms: List<Term>, life: Int, status: Status) -> Int {
+  @arrivals.push(Arrival { terms, expires: @now + life, status })
+  @arrivals.size - 1
 }
 
 fn at(seconds: Int) -> Moment { Moment.from_seconds(seconds) }
@@ -62,8 +84,14 @@ fn take_step(edit matcher: Matcher<Int>, edit model: Model, step: Step) -> List<
       []
     }
     :add(terms, life) => {
-      model.arrivals.push(Arrival { terms, expires: model.now + life })
-      matcher.add(model.arrivals.size - 1, spelled(terms), at(model.now + life))
+      number = model.add(terms, life, :final)
+      matcher.add(number, spelled(terms), at(model.now + life))
+    }
+    :add_provisional(terms, life) => {
+      number = model.add(terms, life, :provisional)
+      (id, updates) = matcher.add_provisional(number, spelled(terms), at(model.now + life))
+      expect id == ItemId(number)
+      updates
     }
     :wait(seconds) => {
       model.now += seconds
@@ -93,7 +121,7 @@ fn compare_with_model(steps: [Step]) {
     var changed = List<QueryId>(), expiries = List<Moment>()
     for query in model.queries {
       list = matcher.top(query.id) else panic("it's registered")
-      expect list.map(hit => (hit.item.value, hit.score)) == model.list_at(query, model.now)
+      expect list.map(hit => (hit.item.value, hit.score)) == model.list(query)
       expect matcher.retained(query.id) == model.could_place(query)
       expect replayed.get_or_insert(query.id, []) == list
 
@@ -130,6 +158,21 @@ test "it agrees with the model on long runs with full lists and many ties" {
       3 => :unregister(rng.below(7))
       4..=7 => :wait(rng.below(3))
       else => :add(random_terms(edit rng), rng.below(7))
+    })
+  }
+
+  compare_with_model(steps)
+}
+
+test "it agrees with the model on long runs with provisional items" {
+  var rng = random.new(each(0..16)), steps = List<Step>()
+  for _ in 0..250 {
+    steps.push(match rng.below(40) {
+      0..=2 => :register(random_terms(edit rng), rng.below(4))
+      3 => :unregister(rng.below(7))
+      4..=6 => :wait(rng.below(3))
+      7..=16 => :add(random_terms(edit rng), rng.below(7))
+      else => :add_provisional(random_terms(edit rng), rng.below(7))
     })
   }
 

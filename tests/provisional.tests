@@ -1,0 +1,45 @@
+// An item that's added as provisional can be withdrawn or corrected until it's confirmed.
+import bestrecent { Hit, ItemId, Matcher, QueryId, Update, Weight }
+
+fn at(minutes: Int) -> Moment { Moment.epoch() + 1m * minutes }
+
+// A matcher with one query, for "storm".
+data Desk { matcher: Matcher<Text>, query: QueryId }
+
+fn Desk.new(places: Size) -> Desk {
+  var matcher = Matcher<Text>.new(at(0))
+  query = matcher.register([("storm", 1)], places)
+  Desk { matcher, query }
+}
+
+fn Desk.add(edit self, name: Text, weight: Weight, expires: Int = 60) {
+  _ = @matcher.add(name, [("storm", weight)], at(expires))
+}
+
+fn Desk.add_provisional(edit self, name: Text, weight: Weight, expires: Int = 60) -> ItemId {
+  @matcher.add_provisional(name, [("storm", weight)], at(expires)).0
+}
+
+fn Desk.listed(self) -> List<Text> {
+  (@matcher.top(@query) else panic("it's registered")).map(hit => hit.item.value)
+}
+
+fn Desk.retained(self) -> Size? { @matcher.retained(@query) }
+
+test "a provisional item is numbered and reported just as a final one is" {
+  var one = Desk(places: 1), other = Desk(places: 1)
+  for id, (term, expires) in [("storm", 60), ("flood", 60), ("storm", 0), ("storm", 70)] {
+    updates = one.matcher.add("a", [(term, 1)], at(expires))
+    expect other.matcher.add_provisional("a", [(term, 1)], at(expires)) == (ItemId(id), updates)
+  }
+}
+
+test "a waiting item can expire before anything in its list does" {
+  var desk = Desk(places: 1)
+  _ = desk.add_provisional("p", 5)
+  desk.add("a", 3, expires: 10)
+  desk.add("b", 1, expires: 30)
+  expect desk.retained() == 3 and desk.matcher.next_expiry() == at(60)
+  expect desk.matcher.advance(at(10)).is_empty()
+  expect desk.listed() == ["p"] and desk.retained() == 2
+}
