@@ -86,6 +86,16 @@ pub fn Block.insert(edit self, offset: Size, take candidate: Candidate<T>) {
   self = Block.of(replace(edit @candidates, []))
 }
 
+pub fn Block.remove(edit self, offset: Size) -> Candidate<T> {
+  require offset < @candidates.size
+  claim identical(result, (old @candidates)[offset])
+  claim identical(@candidates, (old @candidates)[..offset] + (old @candidates)[offset + 1..])
+
+  removed = @candidates.remove(offset)
+  self = Block.of(replace(edit @candidates, []))
+  removed
+}
+
 // Drops the hits that expire at or before `now`.
 pub fn Block.expire(edit self, now: Moment) {
   claim identical(@candidates, (old @candidates).filter(candidate => candidate.hit.expires > now))

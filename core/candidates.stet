@@ -3,7 +3,7 @@
 // There's no limit to how many can be waiting for their turn, so they're kept in short blocks, and
 // a call looks inside only those that matter to it.
 import ./blocks { Block, Candidate, are_hopeful, lasting_in, overtaken }
-import ./hits { Hit, is_better }
+import ./hits { Hit, Rank, is_better, rank_of }
 
 part candidates_proofs
 
@@ -108,6 +108,32 @@ pub fn Candidates.insert(
   insert_at(edit @blocks, at, offset, Candidate { hit, is_final, times_overtaken }, places)
   split_if_full(edit @blocks, at)
   drop_empty(edit @blocks)
+}
+
+// Returns the position of the hit with this rank, or none if it isn't retained.
+pub fn Candidates.find(self, rank: Rank) -> Size? {
+  at = @blocks.partition_point(block => rank_of(block.candidates[0].hit) >= rank) - 1
+  if at < 0 { return none }
+
+  offset = try @blocks[at].candidates.find_where(candidate => rank_of(candidate.hit) == rank)
+  @blocks[..at].sum(block => block.candidates.size) + offset
+}
+
+// Removes a hit, and returns it. No count changes, so it should be one that has overtaken nothing.
+pub fn Candidates.remove(edit self, position: Size) -> Hit<T> {
+  proved require position < @all().size
+  claim identical(result, (old self).all()[position].hit)
+  claim identical(@all(), (old self).all()[..position] + (old self).all()[position + 1..])
+
+  var at = 0, offset = position
+  while offset >= @blocks[at].candidates.size {
+    offset -= @blocks[at].candidates.size
+    at += 1
+  }
+
+  removed = @blocks[at].remove(offset)
+  drop_empty(edit @blocks)
+  removed.hit
 }
 
 // Drops the hits that expire at or before `now`.

@@ -43,9 +43,19 @@ test "blocks that fill, split and empty hold just what one plain list would" {
       insert_plainly(edit list, hit, is_final, places)
     }
 
+    if id % 4 == 0 and list.size > 0 {
+      position = id * 37 % list.size
+      if not list[position].is_final {
+        hit = list.remove(position).hit
+        expect candidates.find(rank_of(hit)) == position and candidates.remove(position) == hit
+        expect candidates.find(rank_of(hit)) is none
+      }
+    }
+
     most_blocks = max(most_blocks, candidates.blocks.size)
     expect candidates.size() == list.size
     if id % 10 == 0 {
+      expect candidates.first_expiry() == list.map(candidate => candidate.hit.expires).min()
       expect candidates.blocks.flat_map(block => copy block.candidates) == list
       expect candidates.best(places) == list.first_items(places).map(candidate => candidate.hit)
     }

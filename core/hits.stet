@@ -9,11 +9,16 @@ pub type Score = i128
 // Every hit for an item shares one copy of it, which is freed with the last of them.
 pub data Hit<T: Owned> { id: ItemId, score: Score, expires: Moment, item: Frozen<T> }
 
+// Where a hit stands, which is enough to find it without its item. The greater rank is the better.
+pub type Rank = (Score, Moment, ItemId)
+
+pub fn rank_of<T: Owned>(hit: Hit<T>) -> Rank { (hit.score, hit.expires, hit.id) }
+
 // The higher score wins, then the later expiry, and then the later arrival.
 pub fn Hit.outranks(self, other: Hit<T>) -> Bool {
   claim result == is_better(self, other)
 
-  (@score, @expires, @id) > (other.score, other.expires, other.id)
+  rank_of(self) > rank_of(other)
 }
 
 pub spec fn is_better<T: Owned>(hit: Hit<T>, other: Hit<T>) -> Bool {

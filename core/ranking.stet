@@ -6,7 +6,7 @@
 import ./blocks { Candidate, lasting_in, overtaken }
 import ./candidates { Candidates, inserted, is_first_expiry }
 import ./changes { Changes, are_consistent }
-import ./hits { Hit, ItemId, is_better, is_ranked }
+import ./hits { Hit, ItemId, Rank, is_better, is_ranked }
 import ./timetable { Deadlines }
 
 part ranking_proofs
@@ -76,6 +76,19 @@ pub fn Ranking.offer(edit self, take hit: Hit<T>, is_final: Bool) -> Changes<T>?
   @candidates.insert(position, hit, is_final, @places)
   proof skyband_starts_with_top(@full, @places, @provisional)
 
+  finish_change(edit @deadlines, @candidates, @places, before)
+}
+
+// Takes back a provisional hit, if it was offered. It overtook nothing, so nothing that was
+// discarded is needed again. Returns none if the list stays as it was.
+pub fn Ranking.withdraw(edit self, rank: Rank) -> Changes<T>? {
+  claim identical(@full, without_item(old @full, rank.2))
+  claim is_report_of(result, (old self).full_top(), @full_top())
+
+  @full = proof_only(without_item(@full, rank.2))
+  position = try @candidates.find(rank)
+  before = if position < @places { some(@candidates.best(@places)) } else { none }
+  _ = @candidates.remove(position)
   finish_change(edit @deadlines, @candidates, @places, before)
 }
 
@@ -186,6 +199,10 @@ pub spec fn with_hit<T: Owned>(hits: [Hit<T>], hit: Hit<T>) -> [Hit<T>] {
   hits.filter(other => is_better(other, hit))
     + [hit]
     + hits.filter(other => not is_better(other, hit))
+}
+
+pub spec fn without_item<T: Owned>(hits: [Hit<T>], id: ItemId) -> [Hit<T>] {
+  hits.filter(hit => hit.id != id)
 }
 
 pub spec fn unexpired<T: Owned>(hits: [Hit<T>], now: Moment) -> [Hit<T>] {

@@ -1,4 +1,4 @@
-import ./hits { ItemId }
+import ./hits { ItemId, rank_of }
 
 fn at(seconds: Int) -> Moment { Moment.from_seconds(seconds) }
 
@@ -44,6 +44,20 @@ test "a provisional hit overtakes nothing, but can be overtaken" {
   expect ranking.retained() == 2
   _ = ranking.offer(hit_of(3, 6, 10), is_final: true)
   expect ranking.listed() == [3] and ranking.retained() == 1
+}
+
+test "a provisional hit can be withdrawn, whether it's listed, waiting or discarded" {
+  var ranking = ranking_of(1, [(2, 10)])
+  listed = hit_of(1, 5, 10)
+  waiting = hit_of(2, 4, 5)
+  discarded = hit_of(3, 1, 10)
+  for hit in [listed, waiting, discarded] { _ = ranking.offer(hit, is_final: false) }
+  expect ranking.deadlines == Deadlines { listed: at(10), waiting: at(5) }
+
+  expect ranking.withdraw(rank_of(discarded)) is none and ranking.retained() == 3
+  expect ranking.withdraw(rank_of(waiting)) is none and ranking.retained() == 2
+  expect ranking.deadlines == Deadlines { listed: at(10) }
+  expect ranking.withdraw(rank_of(listed)) is not none and ranking.listed() == [0]
 }
 
 type Small = Int where 0 <= it <= 5
