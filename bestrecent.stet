@@ -6,10 +6,13 @@
 pub module
 
 import ./core/changes
-import ./core/hits { is_ranked }
+import ./core/hits { Rank, is_ranked }
 import ./core/ranking { Ranking, contenders, unexpired, with_hit }
 import ./core/term_index { TermIndex }
 import ./core/timetable { Deadlines, Timetable }
+import ./core/unconfirmed { Receipt, Unconfirmed }
+
+part revising
 
 pub type QueryId = term_index.QueryId
 pub type Weight = term_index.Weight
@@ -32,12 +35,20 @@ ClockWentBack is Shown {
   fn text(self) -> Text { "the clock can't go back from {@now} to {@asked}" }
 }
 
+// The item is final, expired, withdrawn or replaced by a correction, or hasn't arrived.
+pub data NotProvisional { id: ItemId }
+
+NotProvisional is Shown {
+  fn text(self) -> Text { "no unexpired provisional item has the id {Int(@id)}" }
+}
+
 // Holds the queries and their lists. T is the caller's own type of item.
 pub type Matcher<T: Owned> {
   pub readonly now: Moment,
   index: TermIndex = TermIndex.new(),
   rankings: Map<QueryId, Ranking<T>> = Map(),
   expiries: Timetable = Timetable.new(),
+  unconfirmed: Unconfirmed = Unconfirmed.new(),
   queries_registered: Int = 0,
   items_added: Int = 0,
 }
@@ -126,6 +137,13 @@ pub fn Matcher.add_provisional(
   @take_in(item, terms, expires, is_final: false)
 }
 
+// Takes back a provisional item, so that each list is what it would be if the item had never
+// arrived. Returns updates as `add` does.
+pub fn Matcher.withdraw(edit self, id: ItemId) -> List<Update<T>> fails NotProvisional {
+  withdrawn = redeem(edit @unconfirmed, @index, id)
+  revise_lists(edit @rankings, edit @expiries, Revision { withdrawn })
+}
+
 fn Matcher.take_in(
   edit self,
   take item: T,
@@ -136,40 +154,10 @@ fn Matcher.take_in(
   id = ItemId(next_number(edit @items_added))
   if expires <= @now { return (id, []) }
 
-  shared_item = Frozen.of(item)
-  var updates = List<Update<T>>()
-  scores = @index.scores(terms)
-  for query, score in scores {
-    invariant every other, list in @rankings {
-      every hit in list.full { hit.id < id or (hit.id == id and not _rest.has(other)) }
-    }
-
-    invariant are_reported(updates, old @rankings, @rankings)
-    invariant every update in updates { not _rest.has(update.query) }
-    invariant is_in_step(@expiries, @rankings)
-    invariant every _, list in @rankings { list.is_current(@now) }
-    invariant every other: QueryId { @rankings.has(other) == (old @rankings).has(other) }
-    invariant every other, list in @rankings {
-      if scores.has(other) and not _rest.has(other) {
-        list.has_gained(
-          (old @rankings)[other],
-          Hit { id, score: scores[other], expires, item: shared_item },
-          is_final,
-        )
-      } else {
-        identical(list, (old @rankings)[other])
-      }
-    }
-
-    edit list = @rankings[query]
-    was_due = list.deadlines
-    report = list.offer(Hit { id, score, expires, item: shared_item }, is_final)
-    @expiries.move(query, from: was_due, to: list.deadlines)
-    if report is some(changed) { updates.push(Update { query, changes: changed }) }
-  }
-
-  updates.sort_by(update => update.query)
-  (id, updates)
+  if not is_final { @unconfirmed.add(id, Receipt(terms, expires)) }
+  scored = Scored { id, expires, scores: @index.scores(terms) }
+  arrival = Arrival { scored, item: Frozen.of(item), is_final }
+  (id, revise_lists(edit @rankings, edit @expiries, Revision { arrival }))
 }
 
 // Moves the clock forward, and drops the items that expire at or before `now`. Returns one update
@@ -200,6 +188,7 @@ pub fn Matcher.advance(edit self, now: Moment) -> List<Update<T>> fails ClockWen
 
   if now < @now { fail ClockWentBack { now: @now, asked: now } }
   @now = now
+  @unconfirmed.expire(now)
 
   var updates = List<Update<T>>()
   while @expiries.next_due(now) is some(query) {

@@ -1,10 +1,14 @@
 // Compares the package, as its users see it, with a model that's written from SPEC.md and
 // NOTES.md. The model keeps every item forever, and ranks them all whenever it's asked.
-import bestrecent { Changes, Hit, ItemId, Matcher, QueryId, Update, Weight }
+import bestrecent { Changes, Hit, ItemId, Matcher, NotProvisional, QueryId, Update, Weight }
 import random
 
 type Word = tide | storm | ferry
 type Small = Int where 0 <= it <= 6
+
+// How many arrivals ago an item came. At 0 it hasn't come yet.
+type Age = Int where 0 <= it <= 12
+
 data Term { word: Word, weight: Weight }
 
 type Step =
@@ -12,9 +16,10 @@ type Step =
   | unregister(Small)
   | add(List<Term>, Small)
   | add_provisional(List<Term>, Small)
+  | withdraw(Age)
   | wait(Small)
 
-type Status = final | provisional
+type Status = final | provisional | withdrawn
 data Arrival { terms: List<Term>, expires: Int, status: Status }
 data Query { id: QueryId, terms: List<Term>, places: Size, first_arrival: Size }
 data Model { now: Int = 0, arrivals: List<Arrival> = [], queries: List<Query> = [] }
@@ -24,6 +29,8 @@ fn Model.ranking_at(self, query: Query, time: Int) -> List<(Int, i128)> {
   var ranked = List<(Int, i128)>()
   for number in query.first_arrival..@arrivals.size {
     arrival = @arrivals[number]
+    if arrival.status == :withdrawn { continue }
+
     var score: i128 = 0, is_match = false
     for wanted in query.terms {
       for found in arrival.terms {
@@ -66,6 +73,14 @@ fn Model.add(edit self, terms: List<Term>, life: Int, status: Status) -> Int {
   @arrivals.size - 1
 }
 
+// Gives an unexpired provisional arrival a new status. Returns false for any other number.
+fn Model.settle(edit self, number: Int, status: Status) -> Bool {
+  edit arrival = @arrivals.get(number) else return false
+  if arrival.status != :provisional or arrival.expires <= @now { return false }
+  arrival.status = status
+  true
+}
+
 fn at(seconds: Int) -> Moment { Moment.from_seconds(seconds) }
 
 fn spelled(terms: [Term]) -> List<(Str, Weight)> {
@@ -92,6 +107,12 @@ fn take_step(edit matcher: Matcher<Int>, edit model: Model, step: Step) -> List<
       (id, updates) = matcher.add_provisional(number, spelled(terms), at(model.now + life))
       expect id == ItemId(number)
       updates
+    }
+    :withdraw(age) => {
+      number = model.arrivals.size - age
+      if model.settle(number, :withdrawn) { return matcher.withdraw(ItemId(number)) }
+      expect matcher.withdraw(ItemId(number)) fails NotProvisional { .. }
+      []
     }
     :wait(seconds) => {
       model.now += seconds
@@ -172,6 +193,7 @@ test "it agrees with the model on long runs with provisional items" {
       3 => :unregister(rng.below(7))
       4..=6 => :wait(rng.below(3))
       7..=16 => :add(random_terms(edit rng), rng.below(7))
+      17..=21 => :withdraw(rng.below(13))
       else => :add_provisional(random_terms(edit rng), rng.below(7))
     })
   }
