@@ -126,8 +126,8 @@ pub fn Matcher.add(
   @take_in(item, terms, expires, is_final: true).1
 }
 
-// Like `add`, but the item is provisional, so it's never a reason to discard another. Returns its
-// id, and the updates.
+// Like `add`, but the item is provisional. Until it's confirmed, it's never a reason to discard
+// another, so the queries retain more. Returns its id, and the updates.
 pub fn Matcher.add_provisional(
   edit self,
   take item: T,
@@ -142,6 +142,12 @@ pub fn Matcher.add_provisional(
 pub fn Matcher.withdraw(edit self, id: ItemId) -> List<Update<T>> fails NotProvisional {
   withdrawn = redeem(edit @unconfirmed, @index, id)
   revise_lists(edit @rankings, edit @expiries, Revision { withdrawn })
+}
+
+// Makes a provisional item final, and discards whatever can then no longer place. No list changes.
+pub fn Matcher.confirm(edit self, id: ItemId) fails NotProvisional {
+  confirmed = redeem(edit @unconfirmed, @index, id)
+  confirm_in_lists(edit @rankings, edit @expiries, confirmed)
 }
 
 fn Matcher.take_in(

@@ -49,6 +49,19 @@ fn revise_lists<T: Owned>(
   updates
 }
 
+fn confirm_in_lists<T: Owned>(
+  edit rankings: Map<QueryId, Ranking<T>>,
+  edit expiries: Timetable,
+  confirmed: Scored,
+) {
+  for query, score in confirmed.scores {
+    edit list = rankings[query]
+    was_due = list.deadlines
+    list.confirm((score, confirmed.expires, confirmed.id))
+    expiries.move(query, from: was_due, to: list.deadlines)
+  }
+}
+
 // Uses up a provisional item's receipt, and scores the item again. A query that was registered
 // after it arrived gets a score too, but has no hit of that rank.
 fn redeem(edit items: Unconfirmed, index: TermIndex, id: ItemId) -> Scored {

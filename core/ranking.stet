@@ -92,6 +92,18 @@ pub fn Ranking.withdraw(edit self, rank: Rank) -> Changes<T>? {
   finish_change(edit @deadlines, @candidates, @places, before)
 }
 
+// Makes a provisional hit final, if it was offered, and discards those that can no longer place. If
+// it has been discarded itself, so has every hit that it would overtake.
+pub fn Ranking.confirm(edit self, rank: Rank) {
+  claim identical(@full, old @full)
+
+  @provisional = proof_only(@provisional.without(rank.2))
+  position = @candidates.find(rank) else return
+  hit = @candidates.remove(position)
+  @candidates.insert(position, hit, is_final: true, places: @places)
+  _ = finish_change(edit @deadlines, @candidates, @places, before: none)
+}
+
 // Drops the hits that have expired. No count changes, since a hit never expires before one that it
 // has overtaken. Returns none if the list stays as it was.
 pub fn Ranking.expire(edit self, now: Moment) -> Changes<T>? {

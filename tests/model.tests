@@ -17,6 +17,7 @@ type Step =
   | add(List<Term>, Small)
   | add_provisional(List<Term>, Small)
   | withdraw(Age)
+  | confirm(Age)
   | wait(Small)
 
 type Status = final | provisional | withdrawn
@@ -114,6 +115,16 @@ fn take_step(edit matcher: Matcher<Int>, edit model: Model, step: Step) -> List<
       expect matcher.withdraw(ItemId(number)) fails NotProvisional { .. }
       []
     }
+    :confirm(age) => {
+      number = model.arrivals.size - age
+      if model.settle(number, :final) {
+        matcher.confirm(ItemId(number))
+      } else {
+        expect matcher.confirm(ItemId(number)) fails NotProvisional { .. }
+      }
+
+      []
+    }
     :wait(seconds) => {
       model.now += seconds
       matcher.advance(at(model.now))
@@ -194,6 +205,7 @@ test "it agrees with the model on long runs with provisional items" {
       4..=6 => :wait(rng.below(3))
       7..=16 => :add(random_terms(edit rng), rng.below(7))
       17..=21 => :withdraw(rng.below(13))
+      22..=24 => :confirm(rng.below(13))
       else => :add_provisional(random_terms(edit rng), rng.below(7))
     })
   }

@@ -40,7 +40,8 @@ fn Desk.expect_refused(edit self, id: ItemId) {
   before = (@listed(), @retained(), @matcher.next_expiry())
   var refusals = List<NotProvisional>()
   _ = @matcher.withdraw(id) catch e { refusals.push(e) }
-  expect refusals == List.filled(1, NotProvisional { id })
+  @matcher.confirm(id) catch e { refusals.push(e) }
+  expect refusals == List.filled(2, NotProvisional { id })
   expect (@listed(), @retained(), @matcher.next_expiry()) == before
 }
 
@@ -78,4 +79,27 @@ test "a refusal gives the id" {
   var desk = Desk(places: 1), message = ""
   _ = desk.matcher.withdraw(ItemId(-7)) catch e { message = "{e}" }
   expect message == "no unexpired provisional item has the id -7"
+}
+
+test "confirming an item discards what it overtakes, and makes it final" {
+  var desk = Desk(places: 1)
+  desk.add("a", 1)
+  p = desk.add_provisional("p", 5)
+  q = desk.add_provisional("q", 3)
+  expect desk.retained() == 3
+  desk.matcher.confirm(q)
+  expect desk.listed() == ["p"] and desk.retained() == 2
+  desk.matcher.confirm(p)
+  expect desk.retained() == 1
+  for id in [p, ItemId(0), ItemId(3)] { desk.expect_refused(id) }
+  expect desk.add_provisional("next", 1) == ItemId(3)
+}
+
+test "a query that came after an item doesn't gain it when it's confirmed" {
+  var desk = Desk(places: 1)
+  p = desk.add_provisional("p", 5)
+  desk.query = desk.matcher.register([("storm", 1)], 1)
+  desk.add("a", 1)
+  desk.matcher.confirm(p)
+  expect desk.listed() == ["a"] and desk.retained() == 1
 }
