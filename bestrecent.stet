@@ -140,30 +140,51 @@ pub fn Matcher.add_provisional(
 // Takes back a provisional item, so that each list is what it would be if the item had never
 // arrived. Returns updates as `add` does.
 pub fn Matcher.withdraw(edit self, id: ItemId) -> List<Update<T>> fails NotProvisional {
-  withdrawn = redeem(edit @unconfirmed, @index, id)
+  withdrawn = redeem(edit @unconfirmed, @index, id) else fail NotProvisional { id }
   revise_lists(edit @rankings, edit @expiries, Revision { withdrawn })
+}
+
+// Withdraws a provisional item and adds another, in one step. Returns the new item's id, and an
+// update with the net change for each list that changed.
+pub fn Matcher.correct(
+  edit self,
+  id: ItemId,
+  take item: T,
+  terms: [(Str, Weight)],
+  expires: Moment,
+) -> (ItemId, List<Update<T>>) fails NotProvisional {
+  if not @unconfirmed.receipts.has(id) { fail NotProvisional { id } }
+  @take_in(item, terms, expires, is_final: false, replaced: id)
 }
 
 // Makes a provisional item final, and discards whatever can then no longer place. No list changes.
 pub fn Matcher.confirm(edit self, id: ItemId) fails NotProvisional {
-  confirmed = redeem(edit @unconfirmed, @index, id)
+  confirmed = redeem(edit @unconfirmed, @index, id) else fail NotProvisional { id }
   confirm_in_lists(edit @rankings, edit @expiries, confirmed)
 }
 
+// Numbers an item and offers it to the queries. If it's a correction, they give up the old one too.
 fn Matcher.take_in(
   edit self,
   take item: T,
   terms: [(Str, Weight)],
   expires: Moment,
   is_final: Bool,
+  replaced: ItemId? = none,
 ) -> (ItemId, List<Update<T>>) {
-  id = ItemId(next_number(edit @items_added))
-  if expires <= @now { return (id, []) }
+  var revision = Revision<T> {}
+  if replaced is some(old_id) {
+    revision.withdrawn = redeem(edit @unconfirmed, @index, old_id)
+  }
 
-  if not is_final { @unconfirmed.add(id, Receipt(terms, expires)) }
-  scored = Scored { id, expires, scores: @index.scores(terms) }
-  arrival = Arrival { scored, item: Frozen.of(item), is_final }
-  (id, revise_lists(edit @rankings, edit @expiries, Revision { arrival }))
+  id = ItemId(next_number(edit @items_added))
+  if expires > @now {
+    if not is_final { @unconfirmed.add(id, Receipt(terms, expires)) }
+    scored = Scored { id, expires, scores: @index.scores(terms) }
+    revision.arrival = Arrival { scored, item: Frozen.of(item), is_final }
+  }
+
+  (id, revise_lists(edit @rankings, edit @expiries, revision))
 }
 
 // Moves the clock forward, and drops the items that expire at or before `now`. Returns one update

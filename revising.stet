@@ -25,9 +25,13 @@ fn Revision.queries(self) -> List<QueryId> {
 
 // Returns none if the query's list stays as it was.
 fn Revision.apply(self, query: QueryId, edit list: Ranking<T>) -> Changes<T>? {
-  if @withdrawn?.rank_in(query) is some(rank) { return list.withdraw(rank) }
-  arrival = try @arrival
-  list.offer(try arrival.hit_in(query), arrival.is_final)
+  leaving = @withdrawn?.rank_in(query)
+  if @arrival is some(arrival) and arrival.hit_in(query) is some(hit) {
+    rank = leaving else return list.offer(hit, arrival.is_final)
+    return list.exchange(rank, hit, arrival.is_final)
+  }
+
+  list.withdraw(try leaving)
 }
 
 // Returns an update for each list that changed, in order of registration.
@@ -64,7 +68,7 @@ fn confirm_in_lists<T: Owned>(
 
 // Uses up a provisional item's receipt, and scores the item again. A query that was registered
 // after it arrived gets a score too, but has no hit of that rank.
-fn redeem(edit items: Unconfirmed, index: TermIndex, id: ItemId) -> Scored {
-  receipt = items.remove(id) else fail NotProvisional { id }
+fn redeem(edit items: Unconfirmed, index: TermIndex, id: ItemId) -> Scored? {
+  receipt = try items.remove(id)
   Scored { id, expires: receipt.expires, scores: index.scores(receipt.borrowed_terms()) }
 }

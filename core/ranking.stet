@@ -92,6 +92,16 @@ pub fn Ranking.withdraw(edit self, rank: Rank) -> Changes<T>? {
   finish_change(edit @deadlines, @candidates, @places, before)
 }
 
+// Withdraws one hit and offers another, and returns the net change.
+pub fn Ranking.exchange(edit self, rank: Rank, take hit: Hit<T>, is_final: Bool) -> Changes<T>? {
+  is_listed = @candidates.find(rank) is some(position) and position < @places
+  before = if is_listed { some(@top()) } else { none }
+  _ = @withdraw(rank)
+  report = @offer(hit, is_final)
+  old_list = before else return report
+  Changes.between(old_list, @top())
+}
+
 // Makes a provisional hit final, if it was offered, and discards those that can no longer place. If
 // it has been discarded itself, so has every hit that it would overtake.
 pub fn Ranking.confirm(edit self, rank: Rank) {

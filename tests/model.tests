@@ -17,6 +17,7 @@ type Step =
   | add(List<Term>, Small)
   | add_provisional(List<Term>, Small)
   | withdraw(Age)
+  | correct(Age, List<Term>, Small)
   | confirm(Age)
   | wait(Small)
 
@@ -115,6 +116,19 @@ fn take_step(edit matcher: Matcher<Int>, edit model: Model, step: Step) -> List<
       expect matcher.withdraw(ItemId(number)) fails NotProvisional { .. }
       []
     }
+    :correct(age, terms, life) => {
+      old_id = ItemId(model.arrivals.size - age)
+      expires = at(model.now + life)
+      if not model.settle(Int(old_id), :withdrawn) {
+        expect matcher.correct(old_id, -1, spelled(terms), expires) fails NotProvisional { .. }
+        return []
+      }
+
+      number = model.add(terms, life, :provisional)
+      (id, updates) = matcher.correct(old_id, number, spelled(terms), expires)
+      expect id == ItemId(number)
+      updates
+    }
     :confirm(age) => {
       number = model.arrivals.size - age
       if model.settle(number, :final) {
@@ -203,8 +217,9 @@ test "it agrees with the model on long runs with provisional items" {
       0..=2 => :register(random_terms(edit rng), rng.below(4))
       3 => :unregister(rng.below(7))
       4..=6 => :wait(rng.below(3))
-      7..=16 => :add(random_terms(edit rng), rng.below(7))
-      17..=21 => :withdraw(rng.below(13))
+      7..=12 => :add(random_terms(edit rng), rng.below(7))
+      13..=17 => :correct(rng.below(13), random_terms(edit rng), rng.below(7))
+      18..=21 => :withdraw(rng.below(13))
       22..=24 => :confirm(rng.below(13))
       else => :add_provisional(random_terms(edit rng), rng.below(7))
     })

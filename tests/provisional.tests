@@ -20,6 +20,17 @@ fn Desk.add_provisional(edit self, name: Text, weight: Weight, expires: Int = 60
   @matcher.add_provisional(name, [("storm", weight)], at(expires)).0
 }
 
+fn Desk.correct(
+  edit self,
+  id: ItemId,
+  name: Text,
+  weight: Weight,
+  expires: Int = 60,
+) -> (ItemId, List<Text>) {
+  (new_id, updates) = @matcher.correct(id, name, [("storm", weight)], at(expires))
+  (new_id, told(updates))
+}
+
 fn Desk.listed(self) -> List<Text> {
   (@matcher.top(@query) else panic("it's registered")).map(hit => hit.item.value)
 }
@@ -41,7 +52,8 @@ fn Desk.expect_refused(edit self, id: ItemId) {
   var refusals = List<NotProvisional>()
   _ = @matcher.withdraw(id) catch e { refusals.push(e) }
   @matcher.confirm(id) catch e { refusals.push(e) }
-  expect refusals == List.filled(2, NotProvisional { id })
+  _ = @matcher.correct(id, "x", [("storm", 99)], at(60)) catch e { refusals.push(e) }
+  expect refusals == List.filled(3, NotProvisional { id })
   expect (@listed(), @retained(), @matcher.next_expiry()) == before
 }
 
@@ -102,4 +114,53 @@ test "a query that came after an item doesn't gain it when it's confirmed" {
   desk.add("a", 1)
   desk.matcher.confirm(p)
   expect desk.listed() == ["a"] and desk.retained() == 1
+}
+
+test "a correction reports only the net change" {
+  var desk = Desk(places: 2)
+  desk.add("a", 1)
+  desk.add("b", 3)
+  p = desk.add_provisional("p", 5)
+  expect desk.listed() == ["p", "b"]
+
+  (p2, first) = desk.correct(p, "p2", 4)
+  expect p2 == ItemId(3) and first == ["#2 exits from 0, p2 enters at 0"]
+  (p3, second) = desk.correct(p2, "p3", 2)
+  expect p3 == ItemId(4) and second == ["#3 exits from 0, #1 moves from 1 to 0, p3 enters at 1"]
+  for id in [p, p2] { desk.expect_refused(id) }
+
+  expect desk.retained() == 3
+  desk.matcher.confirm(p3)
+  expect desk.retained() == 2
+}
+
+test "a correction is offered to the queries that are registered now" {
+  var matcher = Matcher<Text>.new(at(0))
+  storm = matcher.register([("storm", 1)], 1)
+  (p, _) = matcher.add_provisional("p", [("storm", 1), ("flood", 1)], at(60))
+  flood = matcher.register([("flood", 1)], 1)
+  expect matcher.top(flood) is some([])
+
+  (p2, updates) = matcher.correct(p, "p2", [("flood", 1)], at(60))
+  expect updates.map(update => update.query) == [storm, flood]
+  expect told(updates) == ["#0 exits from 0", "p2 enters at 0"]
+  expect matcher.unregister(flood)
+  expect matcher.withdraw(p2).is_empty()
+}
+
+test "a discarded item can be corrected, and a correction can come already expired" {
+  var desk = Desk(places: 1)
+  desk.add("a", 5)
+  p = desk.add_provisional("p", 1)
+  q = desk.add_provisional("q", 1, expires: 10)
+  expect desk.retained() == 1
+
+  (p2, first) = desk.correct(p, "p2", 9)
+  expect first == ["#0 exits from 0, p2 enters at 0"] and desk.retained() == 2
+  expect desk.matcher.advance(at(10)).is_empty()
+  desk.expect_refused(q)
+
+  (p3, second) = desk.correct(p2, "p3", 9, expires: 10)
+  expect p3 == ItemId(4) and second == ["#3 exits from 0, a enters at 0"]
+  desk.expect_refused(p3)
 }
