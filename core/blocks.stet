@@ -5,19 +5,20 @@ import ./hits { Hit }
 // A hit that isn't final may yet be withdrawn, so it overtakes nothing.
 pub data Candidate<T: Owned> { hit: Hit<T>, is_final: Bool, times_overtaken: Size }
 
-// Each change works the range out again.
+const start_of_time = Moment.checked_from_micros(-(1 << 59)) else panic("it is the first Moment")
+
 pub type Block<T: Owned> {
   pub readonly candidates: List<Candidate<T>>,
   pub readonly earliest: Moment,
-  latest_final: Moment?,
+
+  // It's the start of time if none is final, since an optional is slower to work out.
+  latest_final: Moment,
 }
   claim every candidate in @candidates { @earliest <= candidate.hit.expires }
   claim @candidates.is_empty()
     or any candidate in @candidates { @earliest == candidate.hit.expires }
   claim every candidate in @candidates {
-    if candidate.is_final {
-      @latest_final is some(latest) and candidate.hit.expires <= latest
-    }
+    if candidate.is_final { candidate.hit.expires <= @latest_final }
   }
 
 // The range of an empty block means nothing.
@@ -25,11 +26,11 @@ pub fn Block.of(take candidates: List<Candidate<T>>) -> Block<T> {
   claim identical(result.candidates, old candidates)
 
   var earliest = candidates.first()?.hit.expires else Moment.epoch()
-  var latest_final: Moment? = none
+  var latest_final = start_of_time
   for candidate in candidates {
     expires = candidate.hit.expires
     earliest = min(earliest, expires)
-    if candidate.is_final { latest_final = max(latest_final else expires, expires) }
+    if candidate.is_final { latest_final = max(latest_final, expires) }
   }
 
   Block { candidates, earliest, latest_final }
@@ -40,8 +41,7 @@ pub fn Block.count_lasting(self, end: Size, time: Moment) -> Size {
   require end <= @candidates.size
   claim result == lasting_in(@candidates[..end], time)
 
-  latest = @latest_final else return 0
-  if latest < time { return 0 }
+  if @latest_final < time { return 0 }
   @candidates[..end].count(candidate => candidate.is_final and candidate.hit.expires >= time)
 }
 
@@ -82,8 +82,10 @@ pub fn Block.insert(edit self, offset: Size, take candidate: Candidate<T>) {
     (old @candidates)[..offset] + [old candidate] + (old @candidates)[offset..],
   )
 
+  expires = candidate.hit.expires
+  @earliest = if @candidates.is_empty() { expires } else { min(@earliest, expires) }
+  if candidate.is_final { @latest_final = max(@latest_final, expires) }
   @candidates.insert(offset, candidate)
-  self = Block.of(replace(edit @candidates, []))
 }
 
 pub fn Block.remove(edit self, offset: Size) -> Candidate<T> {

@@ -43,7 +43,9 @@ pub fn Candidates.best(self, count: Size) -> List<Hit<T>> {
 pub fn Candidates.first_expiry(self) -> Moment? {
   claim is_first_expiry(result, @all())
 
-  @blocks.min_by(block => block.earliest)?.earliest
+  var first = (try @blocks.first()).earliest
+  for block in @blocks { first = min(first, block.earliest) }
+  first
 }
 
 // Returns where a new hit belongs.
