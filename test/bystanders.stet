@@ -7,13 +7,14 @@ const crowd_size = 100_000
 // The crowd makes the calls about twice as slow. Walking it makes them over 100 times as slow.
 const allowed_slowdown = 15
 
-// Returns a matcher in which each query has a term of its own, and a hit that outlasts the test.
+// Returns a matcher in which each query has a term of its own, and hits that outlast the test.
 fn with_bystanders(count: Size) -> Matcher<Int> {
   var matcher = Matcher<Int>.new(Moment.epoch())
   for n in 0..count {
     word = "word{n}"
     _ = matcher.register([(word, 1)], places: 1)
     _ = matcher.add(n, [(word, 1)], expires: matcher.now + 24h + 1s * n)
+    _ = matcher.add_provisional(n, [(word, 2)], expires: matcher.now + 48h + 1s * n)
   }
 
   matcher
@@ -23,7 +24,13 @@ fn with_bystanders(count: Size) -> Matcher<Int> {
 fn make_calls(edit matcher: Matcher<Int>) {
   expires = matcher.now + 1s
   query = matcher.register([("tide", 1)], places: 1)
-  is_right = matcher.add(0, [("gull", 1)], expires).is_empty()
+  (mistaken, _) = matcher.add_provisional(0, [("tide", 1)], expires)
+  (retracted, _) = matcher.correct(mistaken, 0, [("tide", 1)], expires)
+  exits = matcher.withdraw(retracted)
+  (confirmed, _) = matcher.add_provisional(0, [("tide", 1)], expires)
+  matcher.confirm(confirmed)
+  is_right = exits.size == 1
+    and matcher.add(0, [("gull", 1)], expires).is_empty()
     and matcher.add(1, [("tide", 1)], expires).size == 1
     and matcher.top(query)?.size == 1
     and matcher.retained(query) == 1

@@ -164,3 +164,19 @@ test "a discarded item can be corrected, and a correction can come already expir
   expect p3 == ItemId(4) and second == ["#3 exits from 0, a enters at 0"]
   desk.expect_refused(p3)
 }
+
+test "50,000 provisional items all wait, until enough of the best are confirmed" {
+  set_time_limit(120s)
+  var desk = Desk(places: 5)
+  ids = List.filled_by(50_000, n => desk.add_provisional("", Weight(n + 1)))
+  expect desk.retained() == 50_000
+
+  for id in reverse ids[25_000..] { expect desk.matcher.withdraw(id).size == 1 }
+  scores = (desk.matcher.top(desk.query) else []).map(hit => hit.score)
+  expect scores == [25_000, 24_999, 24_998, 24_997, 24_996] and desk.retained() == 25_000
+
+  for id in ids[24_996..25_000] { desk.matcher.confirm(id) }
+  expect desk.retained() == 25_000
+  desk.matcher.confirm(ids[24_995])
+  expect desk.retained() == 5
+}
