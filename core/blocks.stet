@@ -108,6 +108,12 @@ pub fn Block.expire(edit self, now: Moment) {
   self = Block.of(replace(edit @candidates, []))
 }
 
+pub fn Block.append(edit self, next: Block<T>) {
+  claim identical(@candidates, old @candidates + next.candidates)
+
+  self = Block.of(@candidates + next.candidates)
+}
+
 // Removes the second half, and returns it.
 pub fn Block.split(edit self) -> Block<T> {
   claim identical(@candidates + result.candidates, old @candidates)

@@ -207,6 +207,25 @@ fn split_if_full<T: Owned>(edit blocks: List<Block<T>>, at: Size) {
   blocks.insert(at + 1, second_half)
   proof joined_around(old blocks, at)
   proof joined_around(blocks, at + 1)
+  join_small(edit blocks)
+}
+
+// Hits that go can leave many blocks nearly empty, and each still costs its memory, and time on
+// every call. Only a split adds a block, so it's enough to join them up then.
+fn join_small<T: Owned>(edit blocks: List<Block<T>>) {
+  proved require every block in blocks { block.candidates.size <= block_limit }
+  claim identical(joined(blocks), joined(old blocks))
+  claim every block in blocks { block.candidates.size <= block_limit }
+
+  separate = replace(edit blocks, [])
+  for block in take separate {
+    if edit blocks.last() is some(last)
+        and last.candidates.size + block.candidates.size <= block_limit / 2 {
+      last.append(block)
+    } else {
+      blocks.push(block)
+    }
+  }
 }
 
 fn drop_empty<T: Owned>(edit blocks: List<Block<T>>) {

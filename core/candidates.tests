@@ -78,3 +78,16 @@ test "one hit can empty every block" {
   candidates.expire(at(999))
   expect candidates.blocks.is_empty()
 }
+
+test "hits that are withdrawn don't leave a trail of nearly empty blocks" {
+  var candidates = Candidates<Int>.new()
+  for id in 0..10_000 {
+    hit = Hit<Int> { id: ItemId(id), score: id, expires: at(1), item: Frozen.of(id) }
+    candidates.insert(0, hit, is_final: false, places: 1)
+    if id >= 500 and id % 100 != 0 { _ = candidates.remove(500) }
+  }
+
+  expect candidates.size() == 595 and candidates.blocks.size <= 10
+  expect candidates.best(595)[500..].map(hit => hit.item.value)
+    == List.filled_by(95, n => 9400 - 100 * n)
+}
