@@ -7,12 +7,15 @@ pub module
 
 import ./core/changes
 import ./core/hits { Rank, is_ranked }
-import ./core/ranking { Ranking, contenders, unexpired, with_hit }
+import ./core/ranking {
+  Ranking, contenders, is_report_of, marked, unexpired, with_hit, without_item,
+}
+import ./core/schedule
 import ./core/term_index { TermIndex }
 import ./core/timetable { Deadlines, Timetable }
 import ./core/unconfirmed { Receipt, Unconfirmed }
 
-part revising
+part revising, matcher_proofs
 
 pub type QueryId = term_index.QueryId
 pub type Weight = term_index.Weight
@@ -59,6 +62,10 @@ pub type Matcher<T: Owned> {
   claim every query: QueryId { @rankings.has(query) or @index.lacks(query) }
   claim is_in_step(@expiries, @rankings)
   claim every _, list in @rankings { list.is_current(@now) }
+  claim every id, receipt in @unconfirmed.receipts {
+    Int(id) < @items_added and receipt.expires > @now
+  }
+  claim every query, list in @rankings { has_receipts(query, list, @unconfirmed, @index, @now) }
   claim every method { @queries_registered >= old @queries_registered }
   // A query keeps its terms for as long as it's registered.
   claim every method {
@@ -70,6 +77,7 @@ pub type Matcher<T: Owned> {
 pub fn Matcher.new(now: Moment) -> Matcher<T> {
   claim result.now == now and result.items_added == 0
   claim every query: QueryId { not result.has(query) }
+  claim every id: ItemId { not result.is_provisional(id) }
 
   Matcher { now }
 }
@@ -89,6 +97,7 @@ pub fn Matcher.register(edit self, terms: [(Str, Weight)], places: Size) -> Quer
 
   query = QueryId(next_number(edit @queries_registered))
   @index.add(query, terms)
+  proof other_queries_keep_receipts(old self, @index, query)
   @rankings[query] = Ranking.new(places)
   query
 }
@@ -100,8 +109,10 @@ pub fn Matcher.unregister(edit self, query: QueryId) -> Bool {
   claim never panics
   claim terminates
 
+  proof timetable_has_room(@expiries, @rankings)
   removed = @rankings.swap_remove(query) else return false
   @index.remove(query)
+  proof other_queries_keep_receipts(old self, @index, query)
   @expiries.move(query, from: removed.deadlines, to: Deadlines {})
   true
 }
@@ -120,8 +131,12 @@ pub fn Matcher.add(
   claim terminates
   claim are_reported(result, old @rankings, @rankings) and are_in_order(result)
   claim every shared: Frozen<T> {
-    if identical(shared.value, old item) { @has_taken_in(shared, terms, expires, old self) }
+    if identical(shared.value, old item) {
+      @has_taken_in(shared, terms, expires, old self, replaced: none)
+    }
   }
+
+  claim @has_provisional_items_of(old self, settled: none, new_until: none)
 
   @take_in(item, terms, expires, is_final: true).1
 }
@@ -134,14 +149,48 @@ pub fn Matcher.add_provisional(
   terms: [(Str, Weight)],
   expires: Moment,
 ) -> (ItemId, List<Update<T>>) {
+  claim @now == old @now and @has_queries_of(old self)
+  claim @items_added == old @items_added + 1 and Int(result.0) == old @items_added
+  claim never panics except [next_number, term_index.add_product]
+  claim terminates
+  claim are_reported(result.1, old @rankings, @rankings) and are_in_order(result.1)
+  claim every shared: Frozen<T> {
+    if identical(shared.value, old item) {
+      @has_taken_in(shared, terms, expires, old self, replaced: none)
+    }
+  }
+
+  claim @has_provisional_items_of(old self, settled: none, new_until: expires)
+
   @take_in(item, terms, expires, is_final: false)
 }
 
 // Takes back a provisional item, so that each list is what it would be if the item had never
 // arrived. Returns updates as `add` does.
 pub fn Matcher.withdraw(edit self, id: ItemId) -> List<Update<T>> fails NotProvisional {
+  claim succeeds == (old self).is_provisional(id)
+  claim if fails { identical(self, old self) }
+  claim @now == old @now and @items_added == old @items_added and @has_queries_of(old self)
+  claim never panics except [term_index.add_product]
+  claim terminates
+  claim if succeeds {
+    are_reported(result, old @rankings, @rankings) and are_in_order(result)
+  }
+
+  claim if succeeds {
+    every query: QueryId {
+      identical(@full_ranking(query), without_item((old self).full_ranking(query), id))
+    }
+  }
+
+  claim @has_provisional_items_of(old self, settled: id, new_until: none)
+
   withdrawn = redeem(edit @unconfirmed, @index, id) else fail NotProvisional { id }
-  revise_lists(edit @rankings, edit @expiries, Revision { withdrawn })
+  proof receipt_finds_every_hit(old self, withdrawn)
+  revision = Revision<T> { withdrawn }
+  updates = revise_lists(edit @rankings, edit @expiries, revision)
+  proof lists_follow_revision(old self, revision, @rankings, @unconfirmed)
+  updates
 }
 
 // Withdraws a provisional item and adds another, in one step. Returns the new item's id, and an
@@ -153,13 +202,48 @@ pub fn Matcher.correct(
   terms: [(Str, Weight)],
   expires: Moment,
 ) -> (ItemId, List<Update<T>>) fails NotProvisional {
+  claim succeeds == (old self).is_provisional(id)
+  claim if fails { identical(self, old self) }
+  claim @now == old @now and @has_queries_of(old self)
+  claim if succeeds {
+    @items_added == old @items_added + 1 and Int(result.0) == old @items_added
+  }
+
+  claim never panics except [next_number, term_index.add_product]
+  claim terminates
+  claim if succeeds {
+    are_reported(result.1, old @rankings, @rankings) and are_in_order(result.1)
+  }
+
+  claim every shared: Frozen<T> {
+    if succeeds and identical(shared.value, old item) {
+      @has_taken_in(shared, terms, expires, old self, replaced: id)
+    }
+  }
+
+  claim if succeeds {
+    @has_provisional_items_of(old self, settled: id, new_until: expires)
+  }
+
   if not @unconfirmed.receipts.has(id) { fail NotProvisional { id } }
   @take_in(item, terms, expires, is_final: false, replaced: id)
 }
 
 // Makes a provisional item final, and discards whatever can then no longer place. No list changes.
 pub fn Matcher.confirm(edit self, id: ItemId) fails NotProvisional {
+  claim succeeds == (old self).is_provisional(id)
+  claim if fails { identical(self, old self) }
+  claim @now == old @now and @items_added == old @items_added and @has_queries_of(old self)
+  claim never panics except [term_index.add_product]
+  claim terminates
+  claim every query: QueryId {
+    identical(@full_ranking(query), (old self).full_ranking(query))
+  }
+
+  claim @has_provisional_items_of(old self, settled: id, new_until: none)
+
   confirmed = redeem(edit @unconfirmed, @index, id) else fail NotProvisional { id }
+  proof receipt_finds_every_hit(old self, confirmed)
   confirm_in_lists(edit @rankings, edit @expiries, confirmed)
 }
 
@@ -172,6 +256,20 @@ fn Matcher.take_in(
   is_final: Bool,
   replaced: ItemId? = none,
 ) -> (ItemId, List<Update<T>>) {
+  proved require if replaced is some(old_id) { @is_provisional(old_id) }
+  claim @now == old @now and @has_queries_of(old self)
+  claim @items_added == old @items_added + 1 and Int(result.0) == old @items_added
+  claim never panics except [next_number, term_index.add_product]
+  claim terminates
+  claim are_reported(result.1, old @rankings, @rankings) and are_in_order(result.1)
+  claim every shared: Frozen<T> {
+    if identical(shared.value, old item) {
+      @has_taken_in(shared, terms, expires, old self, replaced)
+    }
+  }
+
+  claim @has_provisional_items_of(old self, replaced, if is_final { none } else { some(expires) })
+
   var revision = Revision<T> {}
   if replaced is some(old_id) {
     revision.withdrawn = redeem(edit @unconfirmed, @index, old_id)
@@ -184,7 +282,10 @@ fn Matcher.take_in(
     revision.arrival = Arrival { scored, item: Frozen.of(item), is_final }
   }
 
-  (id, revise_lists(edit @rankings, edit @expiries, revision))
+  proof if revision.withdrawn is some(gone) { receipt_finds_every_hit(old self, gone) }
+  updates = revise_lists(edit @rankings, edit @expiries, revision)
+  proof lists_follow_revision(old self, revision, @rankings, @unconfirmed)
+  (id, updates)
 }
 
 // Moves the clock forward, and drops the items that expire at or before `now`. Returns one update
@@ -208,6 +309,13 @@ pub fn Matcher.advance(edit self, now: Moment) -> List<Update<T>> fails ClockWen
     }
   }
 
+  claim if succeeds {
+    every id: ItemId {
+      until = (old self).provisional_until(id)
+      @provisional_until(id) == if until is some(time) and time > now { until } else { none }
+    }
+  }
+
   // A caller who sleeps until `next_expiry` misses no change, and doesn't wake for nothing.
   claim if succeeds {
     (result.size > 0) == ((old self).next_expiry() is some(due) and due <= now)
@@ -225,6 +333,14 @@ pub fn Matcher.advance(edit self, now: Moment) -> List<Update<T>> fails ClockWen
       @rankings.get(update.query) is some(list) and list.is_current(now)
     }
 
+    invariant every update in updates {
+      (old @rankings).get(update.query) is some(list) and list.due() is some(time) and time <= now
+    }
+
+    invariant updates.size > 0 or every other, list in @rankings {
+      list.deadlines.listed == (old @rankings)[other].deadlines.listed
+    }
+
     // A list is either untouched or finished, so none is reported twice.
     invariant every other, list in @rankings {
       identical(list, (old @rankings)[other]) or list.has_expired((old @rankings)[other], now)
@@ -237,13 +353,31 @@ pub fn Matcher.advance(edit self, now: Moment) -> List<Update<T>> fails ClockWen
       every hit in list.full { Int(hit.id) < @items_added }
     }
 
+    proof timetable_has_room(@expiries, @rankings)
     spec earlier = @rankings
     prove earlier.has(query) and not earlier[query].is_current(now)
     edit list = @rankings[query]
     was_due = list.deadlines
     report = list.expire(now)
     @expiries.move(query, from: was_due, to: list.deadlines)
+    prove @rankings[query].is_current(now)
+    proof one_more_is_reported(updates, query, report, old @rankings, earlier, @rankings)
     if report is some(changed) { updates.push(Update { query, changes: changed }) }
+  }
+
+  prove every query, list in @rankings { has_receipts(query, list, @unconfirmed, @index, now) } by {
+    expiry_keeps_receipts(old self, query, list, @unconfirmed, now)
+  }
+
+  prove if updates.first() is some(update) {
+    (old @rankings).get(update.query) is some(list)
+      and list.deadlines.listed is some(time)
+      and time <= now
+      and (old @expiries).listed.has(time, update.query)
+  }
+
+  prove if updates.size == 0 and (old @expiries).listed.first() is some((time, query)) {
+    @rankings.get(query) is some(list) and list.deadlines.listed == time and time > now
   }
 
   updates.sort_by(update => update.query)
@@ -273,11 +407,12 @@ pub fn Matcher.retained(self, query: QueryId) -> Size? {
   claim never panics
   claim terminates
   claim if result is some(count) {
-    count == contenders(@full_ranking(query), @places(query), SpecSet<ItemId>()).size
+    count == contenders(@full_ranking(query), @places(query), @provisional_ids()).size
   }
 
   list = try @rankings.get(query)
   proof ranking.stale_hits_do_not_matter(list, @now)
+  proof lists_know_what_is_provisional(self, query)
   list.retained()
 }
 
@@ -328,7 +463,40 @@ pub spec fn Matcher.score(self, query: QueryId, terms: [(Str, Weight)]) -> Int {
   @index.score(query, terms)
 }
 
+// When the item expires, or none if it can't be withdrawn, corrected or confirmed.
+pub spec fn Matcher.provisional_until(self, id: ItemId) -> Moment? {
+  @unconfirmed.receipts.get(id)?.expires
+}
+
+pub spec fn Matcher.is_provisional(self, id: ItemId) -> Bool { @provisional_until(id) is not none }
+
+pub spec fn Matcher.provisional_ids(self) -> SpecSet<ItemId> {
+  claim every id: ItemId { result.has(id) == @is_provisional(id) }
+
+  SpecSet.of(SpecMap.of(@unconfirmed.receipts).keys())
+}
+
+// Whether the same items are provisional as before, less the one that was settled. With
+// `new_until`, so is the next item to be numbered, unless that time has come.
+pub spec fn Matcher.has_provisional_items_of(
+  self,
+  earlier: Matcher<T>,
+  settled: ItemId?,
+  new_until: Moment?,
+) -> Bool {
+  every id: ItemId {
+    if Int(id) == earlier.items_added and new_until is some(time) and time > @now {
+      @provisional_until(id) == time
+    } else if settled == id {
+      not @is_provisional(id)
+    } else {
+      @provisional_until(id) == earlier.provisional_until(id)
+    }
+  }
+}
+
 // Every unexpired hit since the query was registered, best first, whether or not it was retained.
+// It leaves out those that were withdrawn or replaced.
 pub spec fn Matcher.full_ranking(self, query: QueryId) -> [Hit<T>] {
   if @rankings.get(query) is some(list) { unexpired(list.full, @now) } else { [] }
 }
@@ -339,26 +507,29 @@ pub spec fn Matcher.full_top(self, query: QueryId) -> [Hit<T>] {
 }
 
 // Whether an arrival joined the full ranking of each query that shares a term with it, and no
-// other.
+// other, and any item that it replaced has left them all.
 pub spec fn Matcher.has_taken_in(
   self,
   item: Frozen<T>,
   terms: [(Str, Weight)],
   expires: Moment,
   earlier: Matcher<T>,
+  replaced: ItemId?,
 ) -> Bool {
   id = ItemId(earlier.items_added)
   every query: QueryId {
+    kept = less(earlier.full_ranking(query), replaced)
     if @has(query) and expires > @now and @matches(query, terms) {
       Score.of(@score(query, terms)) is some(score)
-        and identical(
-          @full_ranking(query),
-          with_hit(earlier.full_ranking(query), Hit { id, score, expires, item }),
-        )
+        and identical(@full_ranking(query), with_hit(kept, Hit { id, score, expires, item }))
     } else {
-      identical(@full_ranking(query), earlier.full_ranking(query))
+      identical(@full_ranking(query), kept)
     }
   }
+}
+
+spec fn less<T: Owned>(ranked: [Hit<T>], gone: ItemId?) -> [Hit<T>] {
+  if gone is some(id) { without_item(ranked, id) } else { ranked }
 }
 
 pub spec fn Matcher.has_queries_of(self, earlier: Matcher<T>) -> Bool {
@@ -370,6 +541,7 @@ pub spec fn Matcher.has_queries_of(self, earlier: Matcher<T>) -> Bool {
 pub spec fn Matcher.differs_only_in(self, query: QueryId, earlier: Matcher<T>) -> Bool {
   @now == earlier.now
     and @items_added == earlier.items_added
+    and identical(@unconfirmed, earlier.unconfirmed)
     and @index.differs_only_in(query, earlier.index)
     and every other: QueryId {
       other == query or identical(@rankings.get(other), earlier.rankings.get(other))
@@ -412,40 +584,23 @@ spec fn is_in_step<T: Owned>(expiries: Timetable, rankings: Map<QueryId, Ranking
   }
 }
 
-proof fn listed_hits_are_scheduled<T: Owned>(matcher: Matcher<T>, query: QueryId) {
-  claim every hit in matcher.full_top(query) {
-    matcher.rankings.get(query) is some(list)
-      and list.due() is some(time)
-      and time <= hit.expires
-      and matcher.expiries.listed.has(time, query)
+// Whether just the list's provisional hits have receipts, until they expire, and scoring a receipt
+// again gives its hit's rank.
+spec fn has_receipts<T: Owned>(
+  query: QueryId,
+  list: Ranking<T>,
+  items: Unconfirmed,
+  index: TermIndex,
+  now: Moment,
+) -> Bool {
+  every hit in list.full {
+    if items.receipts.get(hit.id) is some(receipt) {
+      list.provisional.has(hit.id)
+        and hit.expires == receipt.expires
+        and index.matches(query, receipt.given_terms())
+        and hit.score == index.score(query, receipt.given_terms())
+    } else {
+      hit.expires <= now or not list.provisional.has(hit.id)
+    }
   }
-
-  lists_are_current(matcher)
-}
-
-proof fn lists_are_current<T: Owned>(matcher: Matcher<T>) {
-  claim every query, list in matcher.rankings {
-    identical(matcher.full_top(query), list.full_top())
-  } by {
-    ranking.stale_hits_do_not_matter(list, matcher.now)
-  }
-}
-
-proof fn one_more_is_reported<T: Owned>(
-  updates: [Update<T>],
-  update: Update<T>,
-  before: Map<QueryId, Ranking<T>>,
-  earlier: Map<QueryId, Ranking<T>>,
-  after: Map<QueryId, Ranking<T>>,
-) {
-  require are_reported(updates, before, earlier),
-    every other in updates { other.query != update.query }
-  require before.has(update.query), after.has(update.query)
-  require update.changes.describe(before[update.query].full_top(), after[update.query].full_top())
-  require not update.changes.are_empty()
-  require every other: QueryId {
-    other == update.query or identical(after.get(other), earlier.get(other))
-  }
-
-  claim are_reported(updates + [update], before, after)
 }

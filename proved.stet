@@ -1,7 +1,7 @@
 // What a user of the package can count on, in terms of the calls that they make. These don't name
 // the Matcher's fields, so they would catch a mistake in the definitions that its own claims use.
 import ./bestrecent { Changes, Hit, ItemId, Matcher, QueryId, Update, Weight }
-import ./core/arrival_order { are_alike, has_all_of, has_no_full_ties }
+import ./core/arrival_order { are_alike, are_provisional_alike, has_all_of, has_no_full_ties }
 import ./core/term_index
 
 // A new query shows the next item just when the two share a term, and scores it by the terms that
@@ -34,7 +34,7 @@ pub fn first_list(
   spec earlier = matcher
   _ = matcher.add(item, found, expires)
   spec shared = Frozen.of(item)
-  prove matcher.has_taken_in(shared, found, expires, earlier)
+  prove matcher.has_taken_in(shared, found, expires, earlier, replaced: none)
 
   matcher.top(query)
 }
@@ -46,8 +46,9 @@ pub proof fn nothing_stale_is_shown(matcher: Matcher<Text>, query: QueryId) {
   }
 }
 
-// If two queries have matched the same unexpired items, in any order, they show the same list and
-// retain as many, so long as no two items tie on both score and expiry.
+// If two queries have matched the same unexpired items, in any order, they show the same list, so
+// long as no two items tie on both score and expiry. If the same ones are provisional, they retain
+// as many too.
 pub proof fn order_of_arrival_is_ignored(one: Matcher<Text>, other: Matcher<Text>, query: QueryId) {
   spec ours = one.full_ranking(query)
   spec theirs = other.full_ranking(query)
@@ -57,16 +58,19 @@ pub proof fn order_of_arrival_is_ignored(one: Matcher<Text>, other: Matcher<Text
   require has_no_full_ties(ours), has_no_full_ties(theirs)
 
   claim one.top(query) is some(a) and other.top(query) is some(b) and are_alike(a, b)
-  claim one.retained(query) == other.retained(query)
+  claim if are_provisional_alike(ours, theirs, one.provisional_ids(), other.provisional_ids()) {
+    one.retained(query) == other.retained(query)
+  } by {
+    arrival_order.alike_have_as_many_contenders(
+      ours,
+      theirs,
+      one.places(query),
+      one.provisional_ids(),
+      other.provisional_ids(),
+    )
+  }
 
   arrival_order.same_items_rank_alike(ours, theirs)
-  arrival_order.alike_have_as_many_contenders(
-    ours,
-    theirs,
-    one.places(query),
-    SpecSet<ItemId>(),
-    SpecSet<ItemId>(),
-  )
 }
 
 // A copy of a list that's kept from the updates alone stays equal to the real one.

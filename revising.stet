@@ -18,6 +18,11 @@ data Revision<T: Owned> { withdrawn: Scored? = none, arrival: Arrival<T>? = none
 
 // Returns each query that either item matches, once.
 fn Revision.queries(self) -> List<QueryId> {
+  claim every query: QueryId { result.has(query) == @reaches(query) }
+  claim every j in 0..result.size {
+    every i in 0..j { result[i] != result[j] }
+  }
+
   gaining = @arrival?.scored.scores.keys() else []
   withdrawn = @withdrawn else return gaining
   withdrawn.scores.keys() + gaining.filter(query => not withdrawn.scores.has(query))
@@ -25,6 +30,11 @@ fn Revision.queries(self) -> List<QueryId> {
 
 // Returns none if the query's list stays as it was.
 fn Revision.apply(self, query: QueryId, edit list: Ranking<T>) -> Changes<T>? {
+  proved require @fits(query, list), @reaches(query)
+  claim @turns(query, old list, list)
+  claim is_report_of(result, (old list).full_top(), list.full_top())
+
+  proof if @withdrawn is some(gone) { absent_item_changes_nothing(list.full, gone.id) }
   leaving = @withdrawn?.rank_in(query)
   if @arrival is some(arrival) and arrival.hit_in(query) is some(hit) {
     rank = leaving else return list.offer(hit, arrival.is_final)
@@ -40,13 +50,49 @@ fn revise_lists<T: Owned>(
   edit expiries: Timetable,
   revision: Revision<T>,
 ) -> List<Update<T>> {
+  proved require is_in_step(expiries, rankings)
+  proved require every query: QueryId {
+    if revision.reaches(query) { rankings.has(query) }
+  }
+
+  proved require every query, list in rankings { revision.fits(query, list) }
+  claim is_in_step(expiries, rankings)
+  claim every query: QueryId { rankings.has(query) == (old rankings).has(query) }
+  claim every query, list in rankings { revision.turns(query, (old rankings)[query], list) }
+  claim are_reported(result, old rankings, rankings) and are_in_order(result)
+  claim never panics
+  claim terminates
+
   var updates = List<Update<T>>()
-  for query in revision.queries() {
+  queries = revision.queries()
+  for at, query in queries {
+    invariant is_in_step(expiries, rankings)
+    invariant every other: QueryId { rankings.has(other) == (old rankings).has(other) }
+    invariant every other, list in rankings {
+      if queries[..at].has(other) {
+        revision.turns(other, (old rankings)[other], list)
+      } else {
+        identical(list, (old rankings)[other])
+      }
+    }
+
+    invariant are_reported(updates, old rankings, rankings)
+    invariant every update in updates { queries[..at].has(update.query) }
+
+    proof timetable_has_room(expiries, rankings)
+    spec earlier = rankings
+    prove revision.reaches(query) and not queries[..at].has(query)
+    prove earlier.has(query) and identical(earlier[query], (old rankings)[query])
     edit list = rankings[query]
     was_due = list.deadlines
     report = revision.apply(query, edit list)
     expiries.move(query, from: was_due, to: list.deadlines)
+    proof one_more_is_reported(updates, query, report, old rankings, earlier, rankings)
     if report is some(changed) { updates.push(Update { query, changes: changed }) }
+  }
+
+  prove every query, list in rankings { revision.turns(query, (old rankings)[query], list) } by {
+    unreached_list_stays(revision, query, (old rankings)[query])
   }
 
   updates.sort_by(update => update.query)
@@ -58,7 +104,27 @@ fn confirm_in_lists<T: Owned>(
   edit expiries: Timetable,
   confirmed: Scored,
 ) {
+  proved require is_in_step(expiries, rankings)
+  proved require every query, _ in confirmed.scores { rankings.has(query) }
+  proved require every query, list in rankings { confirmed.can_settle(query, list) }
+  claim is_in_step(expiries, rankings)
+  claim every query: QueryId { rankings.has(query) == (old rankings).has(query) }
+  claim every query, list in rankings { list.has_confirmed((old rankings)[query], confirmed.id) }
+  claim never panics
+  claim terminates
+
   for query, score in confirmed.scores {
+    invariant is_in_step(expiries, rankings)
+    invariant every other: QueryId { rankings.has(other) == (old rankings).has(other) }
+    invariant every other, list in rankings {
+      if confirmed.scores.has(other) and not _rest.has(other) {
+        list.has_confirmed((old rankings)[other], confirmed.id)
+      } else {
+        identical(list, (old rankings)[other])
+      }
+    }
+
+    proof timetable_has_room(expiries, rankings)
     edit list = rankings[query]
     was_due = list.deadlines
     list.confirm((score, confirmed.expires, confirmed.id))
@@ -69,6 +135,65 @@ fn confirm_in_lists<T: Owned>(
 // Uses up a provisional item's receipt, and scores the item again. A query that was registered
 // after it arrived gets a score too, but has no hit of that rank.
 fn redeem(edit items: Unconfirmed, index: TermIndex, id: ItemId) -> Scored? {
+  claim if (old items).receipts.get(id) is some(receipt) {
+    result is some(scored) and scored.is_of(id, receipt.given_terms(), receipt.expires, index)
+  } else {
+    result is none and identical(items, old items)
+  }
+
+  claim not items.receipts.has(id) and items.differs_only_in(id, old items)
+
   receipt = try items.remove(id)
-  Scored { id, expires: receipt.expires, scores: index.scores(receipt.borrowed_terms()) }
+  Scored { id, expires: receipt.expires, scores: index.scores(receipt.given_terms()) }
+}
+
+// The claims are written in terms of these definitions.
+
+spec fn Scored.is_of(
+  self,
+  id: ItemId,
+  terms: [(Str, Weight)],
+  expires: Moment,
+  index: TermIndex,
+) -> Bool {
+  @id == id
+    and @expires == expires
+    and (every query: QueryId { @scores.has(query) == index.matches(query, terms) })
+    and (every query, score in @scores { score == index.score(query, terms) })
+}
+
+// Whether the list's hit for this item, if it has one, is provisional and can be found by its rank.
+spec fn Scored.can_settle<T: Owned>(self, query: QueryId, list: Ranking<T>) -> Bool {
+  rank = @rank_in(query) else return every hit in list.full { hit.id != @id }
+  list.can_settle(rank)
+}
+
+spec fn Revision.reaches(self, query: QueryId) -> Bool {
+  (@withdrawn is some(gone) and gone.scores.has(query))
+    or (@arrival is some(arrival) and arrival.scored.scores.has(query))
+}
+
+spec fn Revision.fits(self, query: QueryId, list: Ranking<T>) -> Bool {
+  (if @withdrawn is some(gone) { gone.can_settle(query, list) })
+    and (if @arrival is some(arrival) {
+      every hit in list.full { hit.id < arrival.scored.id }
+    })
+}
+
+spec fn Revision.turns(self, query: QueryId, before: Ranking<T>, after: Ranking<T>) -> Bool {
+  opaque
+
+  kept = less(before.full, @withdrawn?.id)
+  after.places == before.places
+    and if @arrival is some(arrival) and arrival.hit_in(query) is some(hit) {
+      identical(after.full, with_hit(kept, hit))
+        and identical(after.provisional, marked(before.provisional, hit.id, arrival.is_final))
+        and every now: Moment {
+          if before.is_current(now) and hit.expires > now { after.is_current(now) }
+        }
+    } else {
+      identical(after.full, kept)
+        and identical(after.provisional, before.provisional)
+        and after.is_as_current_as(before)
+    }
 }

@@ -11,6 +11,15 @@ pub spec fn are_alike<T: Owned>(a: [Hit<T>], b: [Hit<T>]) -> Bool {
   a.size == b.size and every i in 0..a.size { is_alike(a[i], b[i]) }
 }
 
+pub spec fn are_provisional_alike<T: Owned>(
+  a: [Hit<T>],
+  b: [Hit<T>],
+  a_provisional: SpecSet<ItemId>,
+  b_provisional: SpecSet<ItemId>,
+) -> Bool {
+  every i in 0..min(a.size, b.size) { a_provisional.has(a[i].id) == b_provisional.has(b[i].id) }
+}
+
 pub spec fn has_all_of<T: Owned>(hits: [Hit<T>], others: [Hit<T>]) -> Bool {
   every other in others {
     any hit in hits { is_alike(hit, other) }
@@ -42,7 +51,7 @@ pub proof fn alike_have_as_many_contenders<T: Owned>(
   b_provisional: SpecSet<ItemId>,
 ) {
   require is_ranked(a), is_ranked(b), are_alike(a, b)
-  require every i in 0..a.size { a_provisional.has(a[i].id) == b_provisional.has(b[i].id) }
+  require are_provisional_alike(a, b, a_provisional, b_provisional)
   claim contenders(a, places, a_provisional).size == contenders(b, places, b_provisional).size
 
   prove every i in 0..a.size {

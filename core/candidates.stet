@@ -114,9 +114,26 @@ pub fn Candidates.insert(
 
 // Returns the position of the hit with this rank, or none if it isn't retained.
 pub fn Candidates.find(self, rank: Rank) -> Size? {
+  proved require are_ranked(@all())
+  claim if result is some(position) {
+    position < @all().size and rank_of(@all()[position].hit) == rank
+  } else {
+    every candidate in @all() { rank_of(candidate.hit) != rank }
+  }
+
+  // It can only be in the last block that starts with a hit at least as good.
   at = @blocks.partition_point(block => rank_of(block.candidates[0].hit) >= rank) - 1
+  proof if at + 1 < @blocks.size { joined_around(@blocks[at + 1..], 0) }
   if at < 0 { return none }
 
+  proof joined_around(@blocks, at)
+  proof size_of_joined(@blocks[..at])
+  proof rank_is_between(
+    joined(@blocks[..at]),
+    @blocks[at].candidates,
+    joined(@blocks[at + 1..]),
+    rank,
+  )
   offset = try @blocks[at].candidates.find_where(candidate => rank_of(candidate.hit) == rank)
   @blocks[..at].sum(block => block.candidates.size) + offset
 }
@@ -129,11 +146,16 @@ pub fn Candidates.remove(edit self, position: Size) -> Hit<T> {
 
   var at = 0, offset = position
   while offset >= @blocks[at].candidates.size {
+    invariant position == joined(@blocks[..at]).size + offset
+
+    proof joined_around(@blocks, at)
     offset -= @blocks[at].candidates.size
     at += 1
   }
 
+  proof joined_around(@blocks, at)
   removed = @blocks[at].remove(offset)
+  proof joined_around(@blocks, at)
   drop_empty(edit @blocks)
   removed.hit
 }
@@ -246,11 +268,17 @@ spec fn joined<T: Owned>(blocks: [Block<T>]) -> [Candidate<T>] {
   joined(blocks[..blocks.size - 1]) + last.candidates
 }
 
-spec fn first_hits<T: Owned>(candidates: [Candidate<T>], count: Size) -> [Hit<T>] {
+pub spec fn are_ranked<T: Owned>(candidates: [Candidate<T>]) -> Bool {
+  every j in 0..candidates.size {
+    every i in 0..j { is_better(candidates[i].hit, candidates[j].hit) }
+  }
+}
+
+pub spec fn first_hits<T: Owned>(candidates: [Candidate<T>], count: Size) -> [Hit<T>] {
   candidates[..min(count, candidates.size)].map(candidate => candidate.hit)
 }
 
-pub spec fn is_first_expiry<T: Owned>(first: Moment?, candidates: [Candidate<T>]) -> Bool {
+spec fn is_first_expiry<T: Owned>(first: Moment?, candidates: [Candidate<T>]) -> Bool {
   time = first else return candidates.size == 0
   (any candidate in candidates { candidate.hit.expires == time })
     and (every candidate in candidates { candidate.hit.expires >= time })

@@ -69,3 +69,16 @@ proof fn expired_by_blocks<T: Owned>(before: [Block<T>], after: [Block<T>], now:
     expired_by_blocks(before[..before.size - 1], after[..after.size - 1], now)
   }
 }
+
+proof fn rank_is_between<T: Owned>(
+  above: [Candidate<T>],
+  middle: [Candidate<T>],
+  below: [Candidate<T>],
+  rank: Rank,
+) {
+  require are_ranked(above + middle + below)
+  require middle.size > 0, rank_of(middle[0].hit) >= rank
+  require below.size == 0 or rank_of(below[0].hit) < rank
+  claim every candidate in above { rank_of(candidate.hit) != rank }
+  claim every candidate in below { rank_of(candidate.hit) != rank }
+}

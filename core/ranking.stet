@@ -4,12 +4,12 @@
 // happened as many times as the list has places, it can never place, and is discarded. What's left
 // is known as the k-skyband.
 import ./blocks { Candidate, lasting_in, overtaken }
-import ./candidates { Candidates, inserted, is_first_expiry }
+import ./candidates { Candidates, are_ranked, first_hits, inserted }
 import ./changes { Changes, are_consistent }
-import ./hits { Hit, ItemId, Rank, is_better, is_ranked }
+import ./hits { Hit, ItemId, Rank, is_better, is_ranked, rank_of }
 import ./timetable { Deadlines }
 
-part ranking_proofs
+part ranking_proofs, provisional_proofs
 
 pub type Ranking<T: Owned> {
   pub readonly places: Size,
@@ -20,7 +20,8 @@ pub type Ranking<T: Owned> {
   // Every arrival asks for these, so they're kept.
   pub readonly deadlines: Deadlines = Deadlines {},
 
-  // The full ranking of every unexpired hit that was offered, which only the claims keep.
+  // The full ranking of every unexpired hit that was offered and not withdrawn, which only the
+  // claims keep.
   pub readonly full: ProofOnly<List<Hit<T>>>,
 
   // Which of those aren't final.
@@ -30,10 +31,11 @@ pub type Ranking<T: Owned> {
   claim are_consistent(@full, @full)
   claim identical(@candidates.all(), skyband([], @full, @places, @provisional))
   claim @deadlines.listed == @due()
-  claim is_first_expiry(@deadlines.waiting else @deadlines.listed, @candidates.all())
+  claim every now: Moment { @deadlines.are_after(now) == outlive(@candidates.all(), now) }
 
 pub fn Ranking.new(places: Size) -> Ranking<T> {
   claim result.places == places and result.full.size == 0
+  claim result.deadlines == Deadlines {}
 
   Ranking { places, candidates: Candidates.new(), full: proof_only([]) }
 }
@@ -70,6 +72,8 @@ pub fn Ranking.offer(edit self, take hit: Hit<T>, is_final: Bool) -> Changes<T>?
   before = if position < @places { some(@top()) } else { none }
 
   @provisional = proof_only(marked(@provisional, hit.id, is_final))
+  proof other_ids_do_not_matter(@full, @places, old @provisional, @provisional)
+  proof inserted_outlive(@candidates.all(), position, hit, is_final, @places)
   proof skyband_with_hit(@full, hit, @places, position, @provisional)
   proof skyband_starts_with_top(@full, @places, @provisional)
   @full = proof_only(with_hit(@full, hit))
@@ -82,36 +86,92 @@ pub fn Ranking.offer(edit self, take hit: Hit<T>, is_final: Bool) -> Changes<T>?
 // Takes back a provisional hit, if it was offered. It overtook nothing, so nothing that was
 // discarded is needed again. Returns none if the list stays as it was.
 pub fn Ranking.withdraw(edit self, rank: Rank) -> Changes<T>? {
-  claim identical(@full, without_item(old @full, rank.2))
+  proved require @can_settle(rank)
+  claim @has_lost(old self, rank.2) and @is_as_current_as(old self)
   claim is_report_of(result, (old self).full_top(), @full_top())
+  claim (result is not none) == any hit in (old self).full_top() { hit.id == rank.2 }
 
+  found = @find(rank)
+  proof skyband_starts_with_top(@full, @places, @provisional)
+  proof skyband_without_item(@full, rank.2, @places, @provisional)
+  proof less_is_still_ranked(@full, rank.2)
+  proof if found is some(at) { only_one_has_id(@full, at, @places, @provisional) }
   @full = proof_only(without_item(@full, rank.2))
-  position = try @candidates.find(rank)
+  proof skyband_starts_with_top(@full, @places, @provisional)
+
+  position = try found
   before = if position < @places { some(@candidates.best(@places)) } else { none }
   _ = @candidates.remove(position)
+  prove identical(@candidates.all(), skyband([], @full, @places, @provisional))
+  prove if position >= @places {
+    identical(first_hits(@candidates.all(), @places), (old self).full_top())
+  }
+
   finish_change(edit @deadlines, @candidates, @places, before)
 }
 
 // Withdraws one hit and offers another, and returns the net change.
 pub fn Ranking.exchange(edit self, rank: Rank, take hit: Hit<T>, is_final: Bool) -> Changes<T>? {
-  is_listed = @candidates.find(rank) is some(position) and position < @places
+  proved require @can_settle(rank), every earlier in @full { earlier.id < hit.id }
+  claim @places == old @places
+  claim identical(@full, with_hit(without_item(old @full, rank.2), old hit))
+  claim identical(@provisional, marked(old @provisional, (old hit).id, is_final))
+  claim every now: Moment {
+    if (old self).is_current(now) and (old hit).expires > now { @is_current(now) }
+  }
+
+  claim is_report_of(result, (old self).full_top(), @full_top())
+
+  is_listed = @find(rank) is some(position) and position < @places
   before = if is_listed { some(@top()) } else { none }
   _ = @withdraw(rank)
   report = @offer(hit, is_final)
   old_list = before else return report
+  prove every other in @full { other.id != rank.2 }
+  prove are_consistent(old @full, @full)
   Changes.between(old_list, @top())
 }
 
 // Makes a provisional hit final, if it was offered, and discards those that can no longer place. If
 // it has been discarded itself, so has every hit that it would overtake.
 pub fn Ranking.confirm(edit self, rank: Rank) {
-  claim identical(@full, old @full)
+  proved require @can_settle(rank)
+  claim @has_confirmed(old self, rank.2)
+
+  found = @find(rank)
+  proof skyband_starts_with_top(@full, @places, @provisional)
+  proof if found is some(at) {
+    skyband_after_confirming(@full, at, @places, @provisional)
+  } else {
+    discarded_hit_may_be_final(@full, rank.2, @places, @provisional)
+  }
 
   @provisional = proof_only(@provisional.without(rank.2))
-  position = @candidates.find(rank) else return
+  proof skyband_starts_with_top(@full, @places, @provisional)
+
+  position = found else return
   hit = @candidates.remove(position)
+  proof inserted_outlive(@candidates.all(), position, hit, true, @places)
   @candidates.insert(position, hit, is_final: true, places: @places)
+  prove identical(@candidates.all(), skyband([], @full, @places, @provisional))
   _ = finish_change(edit @deadlines, @candidates, @places, before: none)
+}
+
+// Returns the position of a provisional hit, or none if it was discarded or never offered.
+fn Ranking.find(self, rank: Rank) -> Size? {
+  proved require @can_settle(rank)
+  claim if result is some(position) {
+    position < @candidates.all().size and @candidates.all()[position].hit.id == rank.2
+  } else {
+    every candidate in @candidates.all() { candidate.hit.id != rank.2 }
+  }
+
+  claim (result is some(position) and position < @places)
+    == any hit in @full_top() { hit.id == rank.2 }
+
+  proof skyband_is_part_of(@full, @places, @provisional)
+  proof skyband_starts_with_top(@full, @places, @provisional)
+  @candidates.find(rank)
 }
 
 // Drops the hits that have expired. No count changes, since a hit never expires before one that it
@@ -127,6 +187,7 @@ pub fn Ranking.expire(edit self, now: Moment) -> Changes<T>? {
 
   before = if @deadlines.listed is some(time) and time <= now { some(@top()) } else { none }
   proof skyband_of_unexpired(@full, now, @places, @provisional)
+  proof if before is none { unexpired_top_stays(@full, now, @places) }
   @full = proof_only(unexpired(@full, now))
   @candidates.expire(now)
   proof skyband_starts_with_top(@full, @places, @provisional)
@@ -141,6 +202,19 @@ fn finish_change<T: Owned>(
   places: Size,
   before: List<Hit<T>>?,
 ) -> Changes<T>? {
+  spec new_list = first_hits(candidates.all(), places)
+
+  proved require if before is some(old_list) {
+    are_comparable(old_list, new_list) and not identical(old_list, new_list)
+  } else {
+    deadlines.listed == earliest_expiry(new_list)
+  }
+
+  claim deadlines.listed == earliest_expiry(new_list)
+  claim every now: Moment { deadlines.are_after(now) == outlive(candidates.all(), now) }
+  claim (result is none) == (before is none)
+  claim if before is some(old_list) { is_report_of(result, old_list, new_list) }
+
   var changed: Changes<T>? = none
   if before is some(old_list) {
     after = candidates.best(places)
@@ -177,7 +251,41 @@ pub spec fn Ranking.has_gained(self, earlier: Ranking<T>, hit: Hit<T>, is_final:
     and identical(@provisional, marked(earlier.provisional, hit.id, is_final))
 }
 
-spec fn marked(provisional: SpecSet<ItemId>, id: ItemId, is_final: Bool) -> SpecSet<ItemId> {
+pub spec fn Ranking.has_lost(self, earlier: Ranking<T>, id: ItemId) -> Bool {
+  @places == earlier.places
+    and identical(@full, without_item(earlier.full, id))
+    and identical(@provisional, earlier.provisional)
+}
+
+pub spec fn Ranking.has_confirmed(self, earlier: Ranking<T>, id: ItemId) -> Bool {
+  @places == earlier.places
+    and identical(@full, earlier.full)
+    and @is_as_current_as(earlier)
+    and every hit in @full {
+      @provisional.has(hit.id) == (earlier.provisional.has(hit.id) and hit.id != id)
+    }
+}
+
+// Whether the item's hit, if there is one, is provisional and has this rank.
+pub spec fn Ranking.can_settle(self, rank: Rank) -> Bool {
+  every hit in @full {
+    if hit.id == rank.2 { rank_of(hit) == rank and @provisional.has(hit.id) }
+  }
+}
+
+spec fn outlive<T: Owned>(candidates: [Candidate<T>], now: Moment) -> Bool {
+  every candidate in candidates { candidate.hit.expires > now }
+}
+
+spec fn are_comparable<T: Owned>(before: [Hit<T>], after: [Hit<T>]) -> Bool {
+  is_ranked(before)
+    and is_ranked(after)
+    and are_consistent(before, after)
+    and are_consistent(before, before)
+    and are_consistent(after, after)
+}
+
+pub spec fn marked(provisional: SpecSet<ItemId>, id: ItemId, is_final: Bool) -> SpecSet<ItemId> {
   if is_final { provisional.without(id) } else { provisional.with_key(id) }
 }
 
@@ -192,6 +300,12 @@ pub spec fn Ranking.has_expired(self, earlier: Ranking<T>, now: Moment) -> Bool 
 pub spec fn Ranking.due(self) -> Moment? { earliest_expiry(@full_top()) }
 
 pub spec fn Ranking.is_current(self, now: Moment) -> Bool { @deadlines.are_after(now) }
+
+pub spec fn Ranking.is_as_current_as(self, earlier: Ranking<T>) -> Bool {
+  every now: Moment {
+    if earlier.is_current(now) { @is_current(now) }
+  }
+}
 
 // Whether these are exactly the changes from one list to the other, or none if there aren't any.
 pub spec fn is_report_of<T: Owned>(report: Changes<T>?, before: [Hit<T>], after: [Hit<T>]) -> Bool {

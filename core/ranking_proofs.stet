@@ -35,6 +35,11 @@ proof fn skyband_starts_with_top<T: Owned>(
     identical(skyband([], hits, places, provisional)[i].hit, hits[i])
   }
 
+  claim identical(
+    first_hits(skyband([], hits, places, provisional), places),
+    hits[..min(places, hits.size)],
+  )
+
   if hits.size > 0 {
     skyband_starts_with_top(hits[..hits.size - 1], places, provisional)
   }
@@ -172,7 +177,7 @@ proof fn skyband_with_hit<T: Owned>(
 ) {
   spec candidates = skyband([], hits, places, provisional)
 
-  require is_ranked(hits), every earlier in hits { earlier.id < hit.id }
+  require is_ranked(hits), every earlier in hits { earlier.id != hit.id }
   require 0 <= position <= candidates.size
   require position == 0 or is_better(candidates[position - 1].hit, hit)
   require position == candidates.size or not is_better(candidates[position].hit, hit)
@@ -227,23 +232,31 @@ proof fn skyband_is_contenders<T: Owned>(
   }
 }
 
-proof fn skyband_outlives_top<T: Owned>(
-  hits: [Hit<T>],
-  now: Moment,
+proof fn inserted_outlive<T: Owned>(
+  candidates: [Candidate<T>],
+  position: Int,
+  hit: Hit<T>,
+  is_final: Bool,
   places: Size,
-  provisional: SpecSet<ItemId>,
 ) {
-  require every i in 0..min(places, hits.size) { hits[i].expires > now }
-  claim every candidate in skyband([], hits, places, provisional) { candidate.hit.expires > now }
-
-  if hits.size > 0 {
-    better = hits[..hits.size - 1]
-    hit = hits[hits.size - 1]
-    skyband_outlives_top(better, now, places, provisional)
-    if hit.expires <= now {
-      prove lasting(better[..places], hit.expires, provisional) == places
+  require 0 <= position <= candidates.size
+  claim every now: Moment {
+    if outlive(candidates, now) and hit.expires > now {
+      outlive(inserted(candidates, position, hit, is_final, places), now)
     }
   }
+}
+
+proof fn unexpired_top_stays<T: Owned>(hits: [Hit<T>], now: Moment, places: Size) {
+  spec top = hits[..min(places, hits.size)]
+  spec alive = unexpired(hits, now)
+
+  require every hit in top { hit.expires > now }
+
+  claim identical(alive[..min(places, alive.size)], top)
+
+  filter_join(top, hits[top.size..], hit => hit.expires > now)
+  filter_all(top, hit => hit.expires > now)
 }
 
 proof fn expiry_keeps_sides<T: Owned>(hits: [Hit<T>], hit: Hit<T>, now: Moment) {
@@ -259,8 +272,8 @@ proof fn expiry_keeps_sides<T: Owned>(hits: [Hit<T>], hit: Hit<T>, now: Moment) 
   if hits.size > 0 { expiry_keeps_sides(hits[..hits.size - 1], hit, now) }
 }
 
-// There's no need to call `expire` until a hit in the list is due, since any other that has expired
-// by then was already discarded.
+// There's no need to call `expire` until a deadline comes, since any other hit that has expired by
+// then was already discarded.
 pub proof fn stale_hits_do_not_matter<T: Owned>(ranking: Ranking<T>, now: Moment) {
   spec alive = unexpired(ranking.full, now)
 
@@ -273,7 +286,6 @@ pub proof fn stale_hits_do_not_matter<T: Owned>(ranking: Ranking<T>, now: Moment
     contenders(ranking.full, ranking.places, ranking.provisional),
   )
 
-  skyband_outlives_top(ranking.full, now, ranking.places, ranking.provisional)
   skyband_of_unexpired(ranking.full, now, ranking.places, ranking.provisional)
   filter_all(ranking.candidates.all(), candidate => candidate.hit.expires > now)
   skyband_starts_with_top(ranking.full, ranking.places, ranking.provisional)

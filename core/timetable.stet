@@ -13,7 +13,7 @@ pub data Deadlines {
 
 pub type Timetable {
   pub readonly listed: Schedule<QueryId> = Schedule.new(),
-  waiting: Schedule<QueryId> = Schedule.new(),
+  pub readonly waiting: Schedule<QueryId> = Schedule.new(),
 }
 
 pub fn Timetable.new() -> Timetable {
@@ -24,12 +24,28 @@ pub fn Timetable.new() -> Timetable {
 
 // Returns a query that has a deadline at or before `now`.
 pub fn Timetable.next_due(self, now: Moment) -> QueryId? {
+  claim every query: QueryId {
+    every deadlines: Deadlines {
+      if @has(query, deadlines) and (result is none or result == query) {
+        deadlines.are_after(now) == (result is none)
+      }
+    }
+  }
+
   @listed.next_due(now) else @waiting.next_due(now)
 }
 
 pub fn Timetable.move(edit self, query: QueryId, from: Deadlines, to: Deadlines) {
-  proved require @has(query, from)
+  proved require @has(query, from), @has_room()
   claim @has(query, to)
+  claim every other: QueryId {
+    every time: Moment {
+      if other != query {
+        @listed.has(time, other) == (old @listed).has(time, other)
+          and @waiting.has(time, other) == (old @waiting).has(time, other)
+      }
+    }
+  }
 
   @listed.move(query, from.listed, to.listed)
   @waiting.move(query, from.waiting, to.waiting)
@@ -39,6 +55,10 @@ pub fn Timetable.move(edit self, query: QueryId, from: Deadlines, to: Deadlines)
 
 pub spec fn Deadlines.are_after(self, now: Moment) -> Bool {
   (if @listed is some(time) { time > now }) and (if @waiting is some(time) { time > now })
+}
+
+pub spec fn Timetable.has_room(self) -> Bool {
+  @listed.size() < Size.max_items() and @waiting.size() < Size.max_items()
 }
 
 // Whether the query has an entry for each of these deadlines, and no other.

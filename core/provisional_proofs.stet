@@ -1,0 +1,187 @@
+// Why withdrawing or confirming a hit needs only the candidates, and none that were discarded.
+part of ranking
+
+proof fn skyband_is_part_of<T: Owned>(hits: [Hit<T>], places: Size, provisional: SpecSet<ItemId>) {
+  spec candidates = skyband([], hits, places, provisional)
+
+  require is_ranked(hits)
+
+  claim every candidate in candidates {
+    any hit in hits { identical(hit, candidate.hit) }
+  }
+
+  claim are_ranked(candidates)
+
+  if hits.size > 0 {
+    skyband_is_part_of(hits[..hits.size - 1], places, provisional)
+  }
+}
+
+proof fn other_ids_do_not_matter<T: Owned>(
+  hits: [Hit<T>],
+  places: Size,
+  one: SpecSet<ItemId>,
+  other: SpecSet<ItemId>,
+) {
+  require every hit in hits { one.has(hit.id) == other.has(hit.id) }
+  claim identical(skyband([], hits, places, one), skyband([], hits, places, other))
+
+  if hits.size > 0 {
+    better = hits[..hits.size - 1]
+    time = hits[hits.size - 1].expires
+    other_ids_do_not_matter(better, places, one, other)
+    prove lasting(better, time, one) == lasting(better, time, other)
+  }
+}
+
+proof fn skyband_without_item<T: Owned>(
+  hits: [Hit<T>],
+  id: ItemId,
+  places: Size,
+  provisional: SpecSet<ItemId>,
+) {
+  require every hit in hits { hit.id != id or provisional.has(hit.id) }
+  claim identical(
+    skyband([], without_item(hits, id), places, provisional),
+    skyband([], hits, places, provisional).filter(candidate => candidate.hit.id != id),
+  )
+
+  if hits.size > 0 {
+    better = hits[..hits.size - 1]
+    time = hits[hits.size - 1].expires
+    skyband_without_item(better, id, places, provisional)
+    prove lasting(without_item(better, id), time, provisional) == lasting(better, time, provisional)
+  }
+}
+
+proof fn less_is_still_ranked<T: Owned>(hits: [Hit<T>], id: ItemId) {
+  spec rest = without_item(hits, id)
+
+  require is_ranked(hits), are_consistent(hits, hits)
+
+  claim is_ranked(rest), are_consistent(hits, rest), are_consistent(rest, rest)
+}
+
+proof fn only_one_has_id<T: Owned>(
+  hits: [Hit<T>],
+  position: Int,
+  places: Size,
+  provisional: SpecSet<ItemId>,
+) {
+  spec candidates = skyband([], hits, places, provisional)
+
+  require is_ranked(hits), are_consistent(hits, hits), 0 <= position < candidates.size
+
+  claim every id: ItemId {
+    if id == candidates[position].hit.id {
+      identical(
+        candidates.filter(candidate => candidate.hit.id != id),
+        candidates[..position] + candidates[position + 1..],
+      )
+    }
+  }
+
+  skyband_is_part_of(hits, places, provisional)
+  id = candidates[position].hit.id
+  prove every i, candidate in candidates { i == position or candidate.hit.id != id }
+  filter_all(candidates[..position], candidate => candidate.hit.id != id)
+  filter_all(candidates[position + 1..], candidate => candidate.hit.id != id)
+  filter_join(
+    candidates[..position + 1],
+    candidates[position + 1..],
+    candidate => candidate.hit.id != id,
+  )
+}
+
+proof fn discarded_hit_may_be_final<T: Owned>(
+  hits: [Hit<T>],
+  id: ItemId,
+  places: Size,
+  provisional: SpecSet<ItemId>,
+) {
+  require every candidate in skyband([], hits, places, provisional) { candidate.hit.id != id }
+  claim identical(
+    skyband([], hits, places, provisional.without(id)),
+    skyband([], hits, places, provisional),
+  )
+
+  if hits.size > 0 {
+    better = hits[..hits.size - 1]
+    time = hits[hits.size - 1].expires
+    discarded_hit_may_be_final(better, id, places, provisional)
+    discards_are_not_missed(better, time, places, provisional)
+    discards_are_not_missed(better, time, places, provisional.without(id))
+  }
+}
+
+proof fn hit_returns_to_its_place<T: Owned>(hits: [Hit<T>], hit: Hit<T>) {
+  require is_ranked(hits), are_consistent(hits, hits), any other in hits { identical(other, hit) }
+  claim identical(with_hit(without_item(hits, hit.id), hit), hits)
+
+  better = hits[..hits.size - 1]
+  if hits[hits.size - 1].id == hit.id {
+    prove identical(without_item(hits, hit.id), better)
+  } else {
+    hit_returns_to_its_place(better, hit)
+  }
+}
+
+// Confirming a candidate is the same as withdrawing it, and then offering it again as final.
+proof fn skyband_after_confirming<T: Owned>(
+  hits: [Hit<T>],
+  position: Int,
+  places: Size,
+  provisional: SpecSet<ItemId>,
+) {
+  spec candidates = skyband([], hits, places, provisional)
+
+  require is_ranked(hits), are_consistent(hits, hits), 0 <= position < candidates.size
+  require provisional.has(candidates[position].hit.id)
+
+  claim identical(
+    skyband([], hits, places, provisional.without(candidates[position].hit.id)),
+    inserted(
+      candidates[..position] + candidates[position + 1..],
+      position,
+      candidates[position].hit,
+      true,
+      places,
+    ),
+  )
+
+  hit = candidates[position].hit
+  rest = without_item(hits, hit.id)
+  skyband_is_part_of(hits, places, provisional)
+  less_is_still_ranked(hits, hit.id)
+  skyband_without_item(hits, hit.id, places, provisional)
+  only_one_has_id(hits, position, places, provisional)
+  other_ids_do_not_matter(rest, places, provisional, provisional.without(hit.id))
+  prove identical(
+    skyband([], rest, places, provisional.without(hit.id)),
+    candidates[..position] + candidates[position + 1..],
+  )
+  skyband_with_hit(rest, hit, places, position, provisional.without(hit.id))
+  hit_returns_to_its_place(hits, hit)
+}
+
+pub proof fn expiry_keeps_withdrawal<T: Owned>(hits: [Hit<T>], id: ItemId, now: Moment) {
+  about unexpired(without_item(hits, id), now)
+
+  claim identical(unexpired(without_item(hits, id), now), without_item(unexpired(hits, now), id))
+
+  if hits.size > 0 { expiry_keeps_withdrawal(hits[..hits.size - 1], id, now) }
+}
+
+pub proof fn contenders_ignore_other_ids<T: Owned>(
+  hits: [Hit<T>],
+  places: Size,
+  one: SpecSet<ItemId>,
+  other: SpecSet<ItemId>,
+) {
+  require is_ranked(hits), every hit in hits { one.has(hit.id) == other.has(hit.id) }
+  claim identical(contenders(hits, places, one), contenders(hits, places, other))
+
+  other_ids_do_not_matter(hits, places, one, other)
+  skyband_is_contenders(hits, hits.size, places, one)
+  skyband_is_contenders(hits, hits.size, places, other)
+}
