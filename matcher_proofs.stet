@@ -199,6 +199,15 @@ proof fn list_follows_revision<T: Owned>(
   if revision.arrival is some(arrival) and arrival.hit_in(query) is some(hit) {
     prove identical(list.full, with_hit(kept, hit))
     prove list.provisional.has(hit.id) != arrival.is_final
+    prove if items.receipts.get(hit.id) is some(receipt) {
+      matcher.index.matches(query, receipt.given_terms())
+        and hit.score == matcher.index.score(query, receipt.given_terms())
+    }
+
+    prove every other in list.full {
+      identical(other, hit) or any known in earlier.full { identical(known, other) }
+    }
+
     prove has_receipts(query, list, items, matcher.index, matcher.now)
   } else {
     prove identical(list.full, kept)

@@ -1,7 +1,8 @@
 // What a user of the package can count on, in terms of the calls that they make. These don't name
 // the Matcher's fields, so they would catch a mistake in the definitions that its own claims use.
-import ./bestrecent { Changes, Hit, ItemId, Matcher, QueryId, Update, Weight }
+import ./bestrecent { Changes, Hit, ItemId, Matcher, QueryId, Score, Update, Weight }
 import ./core/arrival_order { are_alike, are_provisional_alike, has_all_of, has_no_full_ties }
+import ./core/ranking { without_item }
 import ./core/term_index
 
 // A new query shows the next item just when the two share a term, and scores it by the terms that
@@ -107,6 +108,82 @@ pub fn copy_follows_advance(take matcher: Matcher<Int>, query: QueryId, now: Mom
   matcher.top(query) == list
 }
 
+pub fn copy_follows_withdraw(take matcher: Matcher<Text>, query: QueryId, id: ItemId) -> Bool {
+  claim result
+
+  var list = matcher.top(query) else return true
+  updates = matcher.withdraw(id) catch _ { List<Update<Text>>() }
+  if updates.first_where(update => update.query == query) is some(update) {
+    update.changes.replay(edit list) catch _ { return false }
+  }
+
+  matcher.top(query) == list
+}
+
+pub fn copy_follows_correct(
+  take matcher: Matcher<Text>,
+  query: QueryId,
+  id: ItemId,
+  item: Text,
+  terms: [(Str, Weight)],
+  expires: Moment,
+) -> Bool {
+  claim result
+
+  var list = matcher.top(query) else return true
+  (_, updates) = matcher.correct(id, item, terms, expires) catch _ { (id, List<Update<Text>>()) }
+  if updates.first_where(update => update.query == query) is some(update) {
+    update.changes.replay(edit list) catch _ { return false }
+  }
+
+  matcher.top(query) == list
+}
+
+// No list shows an item that has just been withdrawn.
+pub fn retraction_is_not_shown(take matcher: Matcher<Text>, query: QueryId, id: ItemId) -> Bool {
+  claim result
+
+  _ = matcher.withdraw(id) catch _ { return true }
+  list = matcher.top(query) else return true
+  list.all(hit => hit.id != id)
+}
+
+// A new provisional item can be withdrawn, and whatever it outranked, that leaves no hole.
+pub fn retraction_leaves_no_hole(
+  take matcher: Matcher<Text>,
+  query: QueryId,
+  item: Text,
+  terms: [(Str, Weight)],
+  expires: Moment,
+) -> Bool {
+  claim result == (expires > (old matcher).now)
+
+  before = matcher.top(query)
+  spec ranked = matcher.full_ranking(query)
+  spec earlier = matcher
+  (id, _) = matcher.add_provisional(item, terms, expires)
+  spec shared = Frozen.of(item)
+  prove matcher.has_taken_in(shared, terms, expires, earlier, replaced: none)
+  prove every hit in ranked { hit.id != id }
+  proof if Score.of(matcher.score(query, terms)) is some(score) {
+    ranking.withdrawal_undoes_arrival(ranked, Hit { id, score, expires, item: shared })
+  }
+
+  prove identical(without_item(matcher.full_ranking(query), id), ranked)
+  _ = matcher.withdraw(id) catch _ { return false }
+  matcher.top(query) == before
+}
+
+// Confirming an item changes no list, and nobody can then take the item back.
+pub fn confirmed_item_stays(take matcher: Matcher<Text>, query: QueryId, id: ItemId) -> Bool {
+  claim result
+
+  before = matcher.top(query)
+  matcher.confirm(id) catch _ {}
+  _ = matcher.withdraw(id) catch _ { return matcher.top(query) == before }
+  false
+}
+
 // Changes that are replayed twice in a row, on any list, are refused the second time. Empty ones
 // aren't, but no update is empty.
 pub fn repeat_is_refused(repeated: Changes<Text>, take list: List<Hit<Text>>) -> Bool {
@@ -140,6 +217,11 @@ pub fn query_is_forgotten(
   if updates.first_where(update => update.query == query) is some(update) {
     update.changes.replay(edit list) catch _ {}
   }
+
+  (id, _) = matcher.add_provisional(item, terms, expires)
+  _ = matcher.correct(id, item, terms, expires) catch _ {}
+  _ = matcher.withdraw(id) catch _ {}
+  matcher.confirm(id) catch _ {}
 
   if matcher.next_expiry() is some(due) {
     _ = matcher.advance(due) catch _ { return false }

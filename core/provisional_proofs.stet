@@ -185,3 +185,10 @@ pub proof fn contenders_ignore_other_ids<T: Owned>(
   skyband_is_contenders(hits, hits.size, places, one)
   skyband_is_contenders(hits, hits.size, places, other)
 }
+
+pub proof fn withdrawal_undoes_arrival<T: Owned>(hits: [Hit<T>], hit: Hit<T>) {
+  require is_ranked(hits), every other in hits { other.id != hit.id }
+  claim identical(without_item(with_hit(hits, hit), hit.id), hits)
+
+  ranked_splits(hits, hit)
+}
