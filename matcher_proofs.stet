@@ -57,8 +57,6 @@ proof fn absent_item_changes_nothing<T: Owned>(ranked: [Hit<T>], id: ItemId) {
 proof fn unreached_list_stays<T: Owned>(revision: Revision<T>, query: QueryId, list: Ranking<T>) {
   require revision.fits(query, list)
   claim revision.reaches(query) or revision.turns(query, list, list)
-
-  if revision.withdrawn is some(gone) { absent_item_changes_nothing(list.full, gone.id) }
 }
 
 proof fn other_queries_keep_receipts<T: Owned>(
@@ -77,8 +75,6 @@ proof fn other_queries_keep_receipts<T: Owned>(
           == matcher.index.matches(query, receipt.given_terms())
         and index.score(query, receipt.given_terms())
           == matcher.index.score(query, receipt.given_terms())
-    } by {
-      term_index.same_terms_score_alike(index, matcher.index, query, receipt.given_terms())
     }
   }
 }

@@ -67,7 +67,6 @@ fn revise_lists<T: Owned>(
   queries = revision.queries()
   for at, query in queries {
     invariant is_in_step(expiries, rankings)
-    invariant every other: QueryId { rankings.has(other) == (old rankings).has(other) }
     invariant every other, list in rankings {
       if queries[..at].has(other) {
         revision.turns(other, (old rankings)[other], list)

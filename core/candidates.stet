@@ -148,7 +148,6 @@ pub fn Candidates.remove(edit self, position: Size) -> Hit<T> {
   while offset >= @blocks[at].candidates.size {
     invariant position == joined(@blocks[..at]).size + offset
 
-    proof joined_around(@blocks, at)
     offset -= @blocks[at].candidates.size
     at += 1
   }

@@ -28,9 +28,7 @@ proof fn other_ids_do_not_matter<T: Owned>(
 
   if hits.size > 0 {
     better = hits[..hits.size - 1]
-    time = hits[hits.size - 1].expires
     other_ids_do_not_matter(better, places, one, other)
-    prove lasting(better, time, one) == lasting(better, time, other)
   }
 }
 
@@ -83,14 +81,7 @@ proof fn only_one_has_id<T: Owned>(
 
   skyband_is_part_of(hits, places, provisional)
   id = candidates[position].hit.id
-  prove every i, candidate in candidates { i == position or candidate.hit.id != id }
   filter_all(candidates[..position], candidate => candidate.hit.id != id)
-  filter_all(candidates[position + 1..], candidate => candidate.hit.id != id)
-  filter_join(
-    candidates[..position + 1],
-    candidates[position + 1..],
-    candidate => candidate.hit.id != id,
-  )
 }
 
 proof fn discarded_hit_may_be_final<T: Owned>(

@@ -254,9 +254,6 @@ proof fn unexpired_top_stays<T: Owned>(hits: [Hit<T>], now: Moment, places: Size
   require every hit in top { hit.expires > now }
 
   claim identical(alive[..min(places, alive.size)], top)
-
-  filter_join(top, hits[top.size..], hit => hit.expires > now)
-  filter_all(top, hit => hit.expires > now)
 }
 
 proof fn expiry_keeps_sides<T: Owned>(hits: [Hit<T>], hit: Hit<T>, now: Moment) {

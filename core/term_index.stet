@@ -146,14 +146,3 @@ pub spec fn TermIndex.agrees_on(self, query: QueryId, earlier: TermIndex) -> Boo
 pub spec fn TermIndex.differs_only_in(self, query: QueryId, earlier: TermIndex) -> Bool {
   every other: QueryId { other == query or @agrees_on(other, earlier) }
 }
-
-pub proof fn same_terms_score_alike(
-  index: TermIndex,
-  earlier: TermIndex,
-  query: QueryId,
-  terms: [(Str, Weight)],
-) {
-  require index.agrees_on(query, earlier)
-  claim index.matches(query, terms) == earlier.matches(query, terms)
-  claim index.score(query, terms) == earlier.score(query, terms)
-}
