@@ -5,7 +5,8 @@ import ./hits { Hit }
 // A hit that isn't final may yet be withdrawn, so it overtakes nothing.
 pub data Candidate<T: Owned> { hit: Hit<T>, is_final: Bool, times_overtaken: Size }
 
-const start_of_time = Moment.checked_from_micros(-(1 << 59)) else panic("it is the first Moment")
+// The first whole millisecond that a Moment can hold.
+const start_of_time = Moment.from_ms(-(1 << 59) / 1000)
 
 pub type Block<T: Owned> {
   pub readonly candidates: List<Candidate<T>>,
