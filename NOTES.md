@@ -1,7 +1,9 @@
 # Notes
 
 ## Open questions
-None.
+**Should a query keep spare items, so that its list can always grow?** The ticket for `set_places` asks that more places be filled with the next best matches, but those may already have been discarded, as its own first case requires. Growing then would break rules 1 and 2, so it's refused until the discarded items have expired (rule 28). A busy query can therefore seldom grow, and nor can a panel that lost items when it was collapsed. Letting it would take a new setting, such as the most places that a query may ever have, and a change to rule 3.
+
+The refusal is cautious. It also covers a discarded item that has since been withdrawn, or that is too far down to place even in the longer list. Telling those apart in every case takes a record of each discarded item, which would cost the memory that rule 3 saves, and slow the other calls.
 
 ## Rules that must always hold
 1. Each list equals the top of a full ranking of the unexpired matching items that arrived since its query was registered, less those withdrawn or replaced by a correction.
@@ -29,6 +31,10 @@ None.
 23. Just the unexpired provisional items can be withdrawn, corrected or confirmed, whether or not any query matches or retains them. A refusal changes nothing, and uses up no id.
 24. Confirming an item changes no list, and the item keeps its id and its rank.
 25. Memory doesn't grow with the number of items expired or withdrawn, even if no list changes and nothing is confirmed.
+26. Changing a query's places looks at no other query, and changes nothing about any. It takes time in proportion to what that query retains.
+27. Changing a query's places keeps its id, its terms and its turn in the order of updates. It uses up no item's id, and provisional items stay provisional. From then on, every rule goes by the new number.
+28. A query can always be given fewer places, or as many. It can be given more just when every item that it has discarded has reached its expiry time.
+29. A call that fails changes nothing.
 
 ## Other rules
 - Terms are compared byte for byte. The caller splits text into terms, and folds their case.
