@@ -1,5 +1,6 @@
 // A short run of a query's retained hits. It knows the range of their expiry times, so a call that
 // can't affect any of them returns without reading them.
+import ./discards { Discards }
 import ./hits { Hit }
 
 // A hit that isn't final may yet be withdrawn, so it overtakes nothing.
@@ -48,7 +49,13 @@ pub fn Block.count_lasting(self, end: Size, time: Moment) -> Size {
 
 // Counts a better final hit against the candidates from `start` on, and discards those that can no
 // longer place.
-pub fn Block.overtake(edit self, start: Size, expires: Moment, places: Size) {
+pub fn Block.overtake(
+  edit self,
+  start: Size,
+  expires: Moment,
+  places: Size,
+  edit discards: Discards,
+) {
   proved require start <= @candidates.size, are_hopeful(@candidates, places)
   claim identical(
     @candidates,
@@ -57,7 +64,7 @@ pub fn Block.overtake(edit self, start: Size, expires: Moment, places: Size) {
 
   if @earliest > expires { return }
 
-  challenge(edit @candidates[start..], expires)
+  challenge(edit @candidates[start..], expires, places, edit discards)
   prove identical(
     @candidates,
     (old @candidates)[..start]
@@ -67,12 +74,19 @@ pub fn Block.overtake(edit self, start: Size, expires: Moment, places: Size) {
   self = Block.of(replace(edit @candidates, []))
 }
 
-fn challenge<T: Owned>(edit worse: [Candidate<T>], expires: Moment) {
+// It also notes those that will have to go, since a second pass would slow every arrival.
+fn challenge<T: Owned>(
+  edit worse: [Candidate<T>],
+  expires: Moment,
+  places: Size,
+  edit discards: Discards,
+) {
   proved require every candidate in worse { candidate.times_overtaken < 1 << 56 }
   claim identical(worse, (old worse).map(candidate => challenged(candidate, expires)))
 
   for edit candidate in worse {
     if candidate.hit.expires <= expires { candidate.times_overtaken += 1 }
+    if candidate.times_overtaken >= places { discards.note(candidate.hit.expires) }
   }
 }
 

@@ -3,6 +3,7 @@
 // There's no limit to how many can be waiting for their turn, so they're kept in short blocks, and
 // a call looks inside only those that matter to it.
 import ./blocks { Block, Candidate, are_hopeful, lasting_in, overtaken }
+import ./discards { Discards }
 import ./hits { Hit, Rank, is_better, rank_of }
 
 part candidates_proofs
@@ -10,13 +11,13 @@ part candidates_proofs
 // A call reads a few blocks in full and only the range of the others, so this balances the two.
 const block_limit = 256
 
-pub type Candidates<T: Owned> { blocks: List<Block<T>> }
+pub type Candidates<T: Owned> { blocks: List<Block<T>>, pub readonly discards: Discards }
   claim every block in @blocks { 1 <= block.candidates.size <= block_limit }
 
 pub fn Candidates.new() -> Candidates<T> {
   claim result.all().size == 0
 
-  Candidates { blocks: [] }
+  Candidates { blocks: [], discards: Discards.new() }
 }
 
 pub fn Candidates.size(self) -> Size {
@@ -79,10 +80,8 @@ pub fn Candidates.insert(
 
   expires = hit.expires
   if @blocks.is_empty() {
-    if places > 0 {
-      @blocks = [Block.of([Candidate { hit, is_final, times_overtaken: 0 }])]
-    }
-
+    if places == 0 { return @discards.note(expires) }
+    @blocks = [Block.of([Candidate { hit, is_final, times_overtaken: 0 }])]
     return
   }
 
@@ -96,7 +95,7 @@ pub fn Candidates.insert(
     proof joined_around(@blocks, at)
     proof lasting_grows(@all(), joined(@blocks[..=at]).size, position, expires)
     times_overtaken += @blocks[at].count_lasting(@blocks[at].candidates.size, expires)
-    if times_overtaken >= places { return }
+    if times_overtaken >= places { return @discards.note(expires) }
     offset -= @blocks[at].candidates.size
     at += 1
   }
@@ -104,10 +103,11 @@ pub fn Candidates.insert(
   proof joined_around(@blocks, at)
   prove identical(@all()[..position], joined(@blocks[..at]) + @blocks[at].candidates[..offset])
   times_overtaken += @blocks[at].count_lasting(offset, expires)
-  if times_overtaken >= places { return }
+  if times_overtaken >= places { return @discards.note(expires) }
 
   proof each_block_is_hopeful(@blocks, places)
-  insert_at(edit @blocks, at, offset, Candidate { hit, is_final, times_overtaken }, places)
+  candidate = Candidate { hit, is_final, times_overtaken }
+  insert_at(edit @blocks, at, offset, candidate, places, edit @discards)
   split_if_full(edit @blocks, at)
   drop_empty(edit @blocks)
 }
@@ -176,6 +176,7 @@ fn insert_at<T: Owned>(
   offset: Size,
   take candidate: Candidate<T>,
   places: Size,
+  edit discards: Discards,
 ) {
   proved require at < blocks.size, offset <= blocks[at].candidates.size
   proved require every block in blocks { are_hopeful(block.candidates, places) }
@@ -196,20 +197,25 @@ fn insert_at<T: Owned>(
 
   if candidate.is_final {
     expires = candidate.hit.expires
-    overtake_all(edit blocks[at + 1..], expires, places)
-    blocks[at].overtake(offset, expires, places)
+    overtake_all(edit blocks[at + 1..], expires, places, edit discards)
+    blocks[at].overtake(offset, expires, places, edit discards)
   }
 
   blocks[at].insert(offset, candidate)
   proof joined_around(blocks, at)
 }
 
-fn overtake_all<T: Owned>(edit blocks: [Block<T>], expires: Moment, places: Size) {
+fn overtake_all<T: Owned>(
+  edit blocks: [Block<T>],
+  expires: Moment,
+  places: Size,
+  edit discards: Discards,
+) {
   proved require every block in blocks { are_hopeful(block.candidates, places) }
   claim identical(joined(blocks), overtaken(joined(old blocks), expires, places))
   claim every i in 0..blocks.size { blocks[i].candidates.size <= (old blocks)[i].candidates.size }
 
-  for edit block in blocks { block.overtake(0, expires, places) }
+  for edit block in blocks { block.overtake(0, expires, places, edit discards) }
 
   proof overtaken_by_blocks(old blocks, blocks, expires, places)
 }

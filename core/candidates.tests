@@ -3,18 +3,30 @@ import ./hits { ItemId }
 
 fn at(seconds: Int) -> Moment { Moment.from_seconds(seconds) }
 
-// Does to one plain list what `Candidates.insert` does to its blocks.
-fn insert_plainly(edit list: List<Candidate<Int>>, hit: Hit<Int>, is_final: Bool, places: Size) {
+// Does to one plain list what `Candidates.insert` does to its blocks. Returns the expiry times of
+// the hits that it discards.
+fn insert_plainly(
+  edit list: List<Candidate<Int>>,
+  hit: Hit<Int>,
+  is_final: Bool,
+  places: Size,
+) -> List<Moment> {
   position = list.count(candidate => candidate.hit.outranks(hit))
   times_overtaken =
     list[..position].count(better => better.is_final and better.hit.expires >= hit.expires)
-  if times_overtaken >= places { return }
+  if times_overtaken >= places { return [hit.expires] }
   for edit worse in list[position..] {
     if is_final and worse.hit.expires <= hit.expires { worse.times_overtaken += 1 }
   }
 
   list.insert(position, Candidate { hit, is_final, times_overtaken })
+  discard_plainly(edit list, places)
+}
+
+fn discard_plainly(edit list: List<Candidate<Int>>, places: Size) -> List<Moment> {
+  hopeless = list.filter(candidate => candidate.times_overtaken >= places)
   list.retain(candidate => candidate.times_overtaken < places)
+  hopeless.map(candidate => candidate.hit.expires)
 }
 
 // Lower scores mostly live longer, so many hits are retained. Now and then one overtakes hundreds
@@ -30,7 +42,7 @@ test "blocks that fill, split and empty hold just what one plain list would" {
   places = each(4, 12, 300)
   provisional_in_ten = each(0, 7)
   var rng = random.new(each(0..2)), candidates = Candidates<Int>.new()
-  var list = List<Candidate<Int>>(), most_blocks = 0
+  var list = List<Candidate<Int>>(), discarded = List<Moment>(), most_blocks = 0
   for id in 0..2000 {
     if id >= 1500 and id % 10 == 0 {
       now = at((id - 1500) * 9)
@@ -40,7 +52,7 @@ test "blocks that fill, split and empty hold just what one plain list would" {
       hit = random_hit(edit rng, id)
       is_final = id % 10 >= provisional_in_ten
       candidates.insert(candidates.position_of(hit), hit, is_final, places)
-      insert_plainly(edit list, hit, is_final, places)
+      discarded += insert_plainly(edit list, hit, is_final, places)
     }
 
     if id % 4 == 0 and list.size > 0 {
@@ -54,6 +66,7 @@ test "blocks that fill, split and empty hold just what one plain list would" {
 
     most_blocks = max(most_blocks, candidates.blocks.size)
     expect candidates.size() == list.size
+    expect candidates.discards.last_expiry == discarded.max()
     if id % 10 == 0 {
       expect candidates.first_expiry() == list.map(candidate => candidate.hit.expires).min()
       expect candidates.blocks.flat_map(block => copy block.candidates) == list
@@ -71,12 +84,12 @@ test "one hit can empty every block" {
     candidates.insert(candidates.position_of(hit), hit, is_final: true, places: 1)
   }
 
-  expect candidates.size() == 1000
+  expect candidates.size() == 1000 and candidates.discards.last_expiry is none
   best = Hit<Int> { id: ItemId(1000), score: 0, expires: at(999), item: Frozen.of(1000) }
   candidates.insert(candidates.position_of(best), best, is_final: true, places: 1)
   expect candidates.best(1000) == [best] and candidates.blocks.size == 1
   candidates.expire(at(999))
-  expect candidates.blocks.is_empty()
+  expect candidates.blocks.is_empty() and candidates.discards.last_expiry == at(999)
 }
 
 test "hits that are withdrawn don't leave a trail of nearly empty blocks" {
