@@ -90,6 +90,16 @@ fn challenge<T: Owned>(
   }
 }
 
+// Discards the candidates that can't place in a list of this many places.
+pub fn Block.discard_hopeless(edit self, places: Size, edit discards: Discards) {
+  for candidate in @candidates {
+    if candidate.times_overtaken >= places { discards.note(candidate.hit.expires) }
+  }
+
+  @candidates.retain(candidate => candidate.times_overtaken < places)
+  self = Block.of(replace(edit @candidates, []))
+}
+
 pub fn Block.insert(edit self, offset: Size, take candidate: Candidate<T>) {
   require offset <= @candidates.size
   claim identical(

@@ -168,6 +168,13 @@ pub fn Candidates.expire(edit self, now: Moment) {
   drop_empty(edit @blocks)
 }
 
+// Discards the hits that can't place in a list of this many places. No count changes, since
+// whatever such a hit has overtaken goes too.
+pub fn Candidates.discard_hopeless(edit self, places: Size) {
+  for edit block in @blocks { block.discard_hopeless(places, edit @discards) }
+  drop_empty(edit @blocks)
+}
+
 // Puts a candidate in a block, and if it's final, counts it against all those below it. This may
 // leave that block too full, and later ones empty.
 fn insert_at<T: Owned>(

@@ -77,6 +77,27 @@ test "blocks that fill, split and empty hold just what one plain list would" {
   expect most_blocks >= 3
 }
 
+test "fewer places discard from every block just what they would from one plain list" {
+  var rng = random.new(each(0..2)), candidates = Candidates<Int>.new()
+  var list = List<Candidate<Int>>(), discarded = List<Moment>()
+  for id in 0..1500 {
+    hit = random_hit(edit rng, id)
+    candidates.insert(candidates.position_of(hit), hit, is_final: id % 3 > 0, places: 300)
+    discarded += insert_plainly(edit list, hit, is_final: id % 3 > 0, places: 300)
+  }
+
+  expect candidates.blocks.size >= 3
+  for places in [100, 4, 1, 0] {
+    candidates.discard_hopeless(places)
+    discarded += discard_plainly(edit list, places)
+    expect candidates.blocks.flat_map(block => copy block.candidates) == list
+    expect candidates.first_expiry() == list.map(candidate => candidate.hit.expires).min()
+    expect candidates.discards.last_expiry == discarded.max()
+  }
+
+  expect candidates.blocks.is_empty()
+}
+
 test "one hit can empty every block" {
   var candidates = Candidates<Int>.new()
   for id in 0..1000 {

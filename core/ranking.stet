@@ -56,6 +56,9 @@ pub fn Ranking.retained(self) -> Size {
   @candidates.size()
 }
 
+// Returns when the last of the discarded hits expires, or none if there haven't been any.
+pub fn Ranking.discarded_until(self) -> Moment? { @candidates.discards.last_expiry }
+
 // Takes in a new hit, and discards those that can no longer place. Returns none if the list stays
 // as it was.
 pub fn Ranking.offer(edit self, take hit: Hit<T>, is_final: Bool) -> Changes<T>? {
@@ -191,6 +194,16 @@ pub fn Ranking.expire(edit self, now: Moment) -> Changes<T>? {
   @full = proof_only(unexpired(@full, now))
   @candidates.expire(now)
   proof skyband_starts_with_top(@full, @places, @provisional)
+  finish_change(edit @deadlines, @candidates, @places, before)
+}
+
+// Changes the number of places, and discards the hits that can then no longer place. It mustn't go
+// up until those that were discarded have expired. Returns none if the list stays as it was.
+pub fn Ranking.set_places(edit self, places: Size) -> Changes<T>? {
+  if places == @places { return none }
+  before = if @candidates.size() > min(places, @places) { some(@top()) } else { none }
+  if places < @places { @candidates.discard_hopeless(places) }
+  @places = places
   finish_change(edit @deadlines, @candidates, @places, before)
 }
 
