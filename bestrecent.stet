@@ -45,6 +45,23 @@ NotProvisional is Shown {
   fn text(self) -> Text { "no unexpired provisional item has the id {Int(@id)}" }
 }
 
+pub data CannotSetPlaces { query: QueryId, reason: PlacesRefusal }
+
+pub type PlacesRefusal =
+  | not_registered
+  // A longer list might need items that the query has discarded. The last of them expires then.
+  | discarded_until(Moment)
+
+CannotSetPlaces is Shown {
+  fn text(self) -> Text {
+    match @reason {
+      :not_registered => "can't set the places of query {Int(@query)}, since it isn't registered"
+      :discarded_until(time) => "can't give query {Int(@query)} more places before {time}, "
+        + "since it has discarded items that a longer list might need"
+    }
+  }
+}
+
 // Holds the queries and their lists. T is the caller's own type of item.
 pub type Matcher<T: Owned> {
   pub readonly now: Moment,
@@ -115,6 +132,22 @@ pub fn Matcher.unregister(edit self, query: QueryId) -> Bool {
   proof other_queries_keep_receipts(old self, @index, query)
   @expiries.move(query, from: removed.deadlines, to: Deadlines {})
   true
+}
+
+// Changes how many places a query's list has, and returns an update if the list changed. With
+// fewer, it discards whatever can then no longer place. It refuses more until every item that the
+// query has discarded has reached its expiry time, since the longer list could otherwise be wrong.
+pub fn Matcher.set_places(edit self, query: QueryId, places: Size) -> List<Update<T>>
+    fails CannotSetPlaces {
+  edit list = @rankings.get(query) else fail CannotSetPlaces { query, reason: :not_registered }
+  if places > list.places and list.discarded_until() is some(time) and time > @now {
+    fail CannotSetPlaces { query, reason: :discarded_until(time) }
+  }
+
+  was_due = list.deadlines
+  report = list.set_places(places)
+  @expiries.move(query, from: was_due, to: list.deadlines)
+  if report is some(changed) { [Update { query, changes: changed }] } else { [] }
 }
 
 // Offers an item to each query that shares a term with it, unless it has already expired. Returns
