@@ -1,6 +1,8 @@
 // Compares the package, as its users see it, with a model that's written from SPEC.md and
 // NOTES.md. The model keeps every item forever, and ranks them all whenever it's asked.
-import bestrecent { Changes, Hit, ItemId, Matcher, NotProvisional, QueryId, Update, Weight }
+import bestrecent {
+  CannotSetPlaces, Changes, Hit, ItemId, Matcher, NotProvisional, QueryId, Update, Weight,
+}
 import random
 
 type Word = tide | storm | ferry
@@ -14,6 +16,7 @@ data Term { word: Word, weight: Weight }
 type Step =
   | register(List<Term>, Small)
   | unregister(Small)
+  | set_places(Small, Small)
   | add(List<Term>, Small)
   | add_provisional(List<Term>, Small)
   | withdraw(Age)
@@ -23,7 +26,15 @@ type Step =
 
 type Status = final | provisional | withdrawn
 data Arrival { terms: List<Term>, expires: Int, status: Status }
-data Query { id: QueryId, terms: List<Term>, places: Size, first_arrival: Size }
+
+data Query {
+  id: QueryId,
+  terms: List<Term>,
+  places: Size,
+  first_arrival: Size,
+  discarded: Set<Int> = Set(),
+}
+
 data Model { now: Int = 0, arrivals: List<Arrival> = [], queries: List<Query> = [] }
 
 // Returns the number and score of each arrival that the query ranks at that time, best first.
@@ -53,9 +64,9 @@ fn Model.list(self, query: Query) -> List<(Int, i128)> {
   copy @ranking_at(query, @now).first_items(query.places)
 }
 
-// Counts the arrivals that would be in the list, now or later, if no more came and the provisional
+// Returns the arrivals that would be in the list, now or later, if no more came and the provisional
 // ones above them were withdrawn.
-fn Model.could_place(self, query: Query) -> Int {
+fn Model.could_place(self, query: Query) -> Set<Int> {
   var numbers = Set<Int>()
   for time in @now..=@now + 6 {
     var places_left = query.places
@@ -66,7 +77,18 @@ fn Model.could_place(self, query: Query) -> Int {
     }
   }
 
-  numbers.size
+  numbers
+}
+
+// Has each query discard the arrivals that can no longer place. That only decides when it may grow,
+// so its list is still ranked from them all.
+fn Model.discard(edit self) {
+  for i in 0..@queries.size {
+    hopeful = @could_place(@queries[i])
+    for (number, _) in @ranking_at(@queries[i], @now) {
+      if not hopeful.has(number) { @queries[i].discarded.add(number) }
+    }
+  }
 }
 
 // Returns the new arrival's number.
@@ -99,6 +121,20 @@ fn take_step(edit matcher: Matcher<Int>, edit model: Model, step: Step) -> List<
     :unregister(pick) => {
       if pick < model.queries.size { expect matcher.unregister(model.queries.remove(pick).id) }
       []
+    }
+    :set_places(pick, places) => {
+      edit query = model.queries.get(pick) else return []
+      until = query.discarded.map(number => model.arrivals[number].expires).max() else model.now
+      if places > query.places and until > model.now {
+        var refusals = List<CannotSetPlaces>()
+        _ = matcher.set_places(query.id, places) catch e { refusals.push(e) }
+        expect refusals
+          == [CannotSetPlaces { query: query.id, reason: :discarded_until(at(until)) }]
+        return []
+      }
+
+      query.places = places
+      matcher.set_places(query.id, places)
     }
     :add(terms, life) => {
       number = model.add(terms, life, :final)
@@ -159,6 +195,7 @@ fn compare_with_model(steps: [Step]) {
   for step in steps {
     var before = copy replayed
     updates = take_step(edit matcher, edit model, step)
+    model.discard()
     for update in updates {
       update.changes.replay(edit replayed.get_or_insert(update.query, []))
       move_rows(edit screens.get_or_insert(update.query, Map()), update.changes)
@@ -168,7 +205,7 @@ fn compare_with_model(steps: [Step]) {
     for query in model.queries {
       list = matcher.top(query.id) else panic("it's registered")
       expect list.map(hit => (hit.item.value, hit.score)) == model.list(query)
-      expect matcher.retained(query.id) == model.could_place(query)
+      expect matcher.retained(query.id) == model.could_place(query).size
       expect replayed.get_or_insert(query.id, []) == list
 
       var rows = Map<Int, Int>()
@@ -222,6 +259,26 @@ test "it agrees with the model on long runs with provisional items" {
       18..=21 => :withdraw(rng.below(13))
       22..=24 => :confirm(rng.below(13))
       else => :add_provisional(random_terms(edit rng), rng.below(7))
+    })
+  }
+
+  compare_with_model(steps)
+}
+
+// The clock moves quickly, or a list would seldom be allowed to grow.
+test "it agrees with the model on long runs in which lists grow and shrink" {
+  var rng = random.new(each(0..16)), steps = List<Step>()
+  for _ in 0..250 {
+    steps.push(match rng.below(40) {
+      0..=1 => :register(random_terms(edit rng), rng.below(4))
+      2 => :unregister(rng.below(7))
+      3..=7 => :wait(rng.below(5))
+      8..=17 => :set_places(rng.below(4), rng.below(6))
+      18..=22 => :add_provisional(random_terms(edit rng), rng.below(7))
+      23..=24 => :correct(rng.below(5), random_terms(edit rng), rng.below(7))
+      25..=26 => :withdraw(rng.below(5))
+      27..=28 => :confirm(rng.below(5))
+      else => :add(random_terms(edit rng), rng.below(7))
     })
   }
 
