@@ -31,7 +31,9 @@ fn make_calls(edit matcher: Matcher<Int>) {
   matcher.confirm(confirmed)
   is_right = exits.size == 1
     and matcher.add(0, [("gull", 1)], expires).is_empty()
+    and matcher.set_places(query, 2).is_empty()
     and matcher.add(1, [("tide", 1)], expires).size == 1
+    and matcher.set_places(query, 1).size == 1
     and matcher.top(query)?.size == 1
     and matcher.retained(query) == 1
     and matcher.next_expiry() == expires
