@@ -105,6 +105,7 @@ pub fn Matcher.register(edit self, terms: [(Str, Weight)], places: Size) -> Quer
   claim not (old self).has(result) and @has(result)
   claim @places(result) == places and @full_ranking(result).size == 0
   claim @has_terms(result, terms)
+  claim every count: Size { @can_have_places(result, count) }
   claim @differs_only_in(result, old self)
   claim never panics except [next_number, term_index.add_weight]
   claim terminates
@@ -139,13 +140,26 @@ pub fn Matcher.unregister(edit self, query: QueryId) -> Bool {
 // query has discarded has reached its expiry time, since the longer list could otherwise be wrong.
 pub fn Matcher.set_places(edit self, query: QueryId, places: Size) -> List<Update<T>>
     fails CannotSetPlaces {
+  claim succeeds == (old self).can_have_places(query, places)
+  claim if fails { identical(self, old self) }
+  claim if succeeds { @has(query) and @places(query) == places }
+  claim @differs_only_in(query, old self) and identical(@index, old @index)
+  claim identical(@full_ranking(query), (old self).full_ranking(query))
+  claim never panics
+  claim terminates
+  claim if succeeds {
+    are_reported(result, old @rankings, @rankings)
+      and every update in result { update.query == query }
+  }
+
+  proof timetable_has_room(@expiries, @rankings)
   edit list = @rankings.get(query) else fail CannotSetPlaces { query, reason: :not_registered }
   if places > list.places and list.discarded_until() is some(time) and time > @now {
     fail CannotSetPlaces { query, reason: :discarded_until(time) }
   }
 
   was_due = list.deadlines
-  report = list.set_places(places)
+  report = list.set_places(places, proof_only(@now))
   @expiries.move(query, from: was_due, to: list.deadlines)
   if report is some(changed) { [Update { query, changes: changed }] } else { [] }
 }
@@ -480,6 +494,12 @@ internal fn next_number(edit count: Int) -> Int { replace(edit count, count + 1)
 pub spec fn Matcher.has(self, query: QueryId) -> Bool { @rankings.has(query) }
 
 pub spec fn Matcher.places(self, query: QueryId) -> Size { @rankings.get(query)?.places else 0 }
+
+// Whether the query is registered, and either isn't growing or has outlasted all that it discarded.
+pub spec fn Matcher.can_have_places(self, query: QueryId, places: Size) -> Bool {
+  list = @rankings.get(query) else return false
+  places <= list.places or if list.discarded_until() is some(time) { time <= @now }
+}
 
 // Whether the query has just these terms, with these weights.
 pub spec fn Matcher.has_terms(self, query: QueryId, terms: [(Str, Weight)]) -> Bool {

@@ -139,6 +139,63 @@ pub fn copy_follows_correct(
   matcher.top(query) == list
 }
 
+pub fn copy_follows_set_places(
+  take matcher: Matcher<Text>,
+  query: QueryId,
+  changed: QueryId,
+  places: Size,
+) -> Bool {
+  claim result
+
+  var list = matcher.top(query) else return true
+  updates = matcher.set_places(changed, places) catch _ { List<Update<Text>>() }
+  if updates.first_where(update => update.query == query) is some(update) {
+    update.changes.replay(edit list) catch _ { return false }
+  }
+
+  matcher.top(query) == list
+}
+
+// A list that's allowed to change its places misses no unexpired match, whatever had been
+// discarded.
+pub fn list_with_places(
+  take matcher: Matcher<Text>,
+  query: QueryId,
+  places: Size,
+) -> List<Hit<Text>>? {
+  spec ranked = (old matcher).full_ranking(query)
+
+  claim if result is some(list) { identical(list, ranked[..min(places, ranked.size)]) }
+  claim if (old matcher).has(query) and places <= (old matcher).places(query) { result is not none }
+
+  _ = matcher.set_places(query, places) catch _ { return none }
+  matcher.top(query)
+}
+
+// Whether a list grows or shrinks, the hits that it keeps stay where they are.
+pub fn kept_hits_stay_put(take matcher: Matcher<Text>, query: QueryId, places: Size) -> Bool {
+  claim result
+
+  before = matcher.top(query) else return true
+  _ = matcher.set_places(query, places) catch _ { return matcher.top(query) == before }
+  after = matcher.top(query) else return false
+  after.first_items(before.size) == before.first_items(places)
+}
+
+// Changing one query's places, or failing to, does nothing to another.
+pub fn other_query_is_left_alone(
+  take matcher: Matcher<Text>,
+  query: QueryId,
+  other: QueryId,
+  places: Size,
+) -> Bool {
+  claim result or other == query
+
+  before = (matcher.top(other), matcher.retained(other))
+  _ = matcher.set_places(query, places) catch _ {}
+  (matcher.top(other), matcher.retained(other)) == before
+}
+
 // No list shows an item that has just been withdrawn.
 pub fn retraction_is_not_shown(take matcher: Matcher<Text>, query: QueryId, id: ItemId) -> Bool {
   claim result
@@ -222,6 +279,7 @@ pub fn query_is_forgotten(
   _ = matcher.correct(id, item, terms, expires) catch _ {}
   _ = matcher.withdraw(id) catch _ {}
   matcher.confirm(id) catch _ {}
+  _ = matcher.set_places(query, 1) catch _ { return false }
 
   if matcher.next_expiry() is some(due) {
     _ = matcher.advance(due) catch _ { return false }

@@ -61,6 +61,7 @@ pub fn Block.overtake(
     @candidates,
     (old @candidates)[..start] + overtaken((old @candidates)[start..], expires, places),
   )
+  claim has_noted(discards, old discards, old @candidates, @candidates)
 
   if @earliest > expires { return }
 
@@ -70,6 +71,9 @@ pub fn Block.overtake(
     (old @candidates)[..start]
       + (old @candidates)[start..].map(candidate => challenged(candidate, expires)),
   )
+  prove has_noted_hopeless(discards, old discards, @candidates, places)
+  prove has_noted(discards, old discards, old @candidates, @candidates)
+  prove has_noted(discards, old discards, @candidates, hopeful(@candidates, places))
   @candidates.retain(candidate => candidate.times_overtaken < places)
   self = Block.of(replace(edit @candidates, []))
 }
@@ -83,6 +87,7 @@ fn challenge<T: Owned>(
 ) {
   proved require every candidate in worse { candidate.times_overtaken < 1 << 56 }
   claim identical(worse, (old worse).map(candidate => challenged(candidate, expires)))
+  claim has_noted_hopeless(discards, old discards, worse, places)
 
   for edit candidate in worse {
     if candidate.hit.expires <= expires { candidate.times_overtaken += 1 }
@@ -92,6 +97,9 @@ fn challenge<T: Owned>(
 
 // Discards the candidates that can't place in a list of this many places.
 pub fn Block.discard_hopeless(edit self, places: Size, edit discards: Discards) {
+  claim identical(@candidates, hopeful(old @candidates, places))
+  claim has_noted(discards, old discards, old @candidates, @candidates)
+
   for candidate in @candidates {
     if candidate.times_overtaken >= places { discards.note(candidate.hit.expires) }
   }
@@ -154,6 +162,44 @@ pub fn Block.split(edit self) -> Block<T> {
 // Whether each of them could still place.
 pub spec fn are_hopeful<T: Owned>(candidates: [Candidate<T>], places: Size) -> Bool {
   every candidate in candidates { candidate.times_overtaken < places }
+}
+
+pub spec fn hopeful<T: Owned>(candidates: [Candidate<T>], places: Size) -> [Candidate<T>] {
+  candidates.filter(candidate => candidate.times_overtaken < places)
+}
+
+// Counts the candidates that haven't expired at that time.
+pub spec fn alive_in<T: Owned>(candidates: [Candidate<T>], time: Moment) -> Int {
+  candidates.count(candidate => candidate.hit.expires > time)
+}
+
+// Whether the discards cover all that they did, and each candidate that has gone since.
+pub spec fn has_noted<T: Owned>(
+  discards: Discards,
+  earlier: Discards,
+  before: [Candidate<T>],
+  after: [Candidate<T>],
+) -> Bool {
+  every time: Moment {
+    if discards.are_gone_by(time) {
+      earlier.are_gone_by(time) and alive_in(after, time) == alive_in(before, time)
+    }
+  }
+}
+
+spec fn has_noted_hopeless<T: Owned>(
+  discards: Discards,
+  earlier: Discards,
+  candidates: [Candidate<T>],
+  places: Size,
+) -> Bool {
+  every time: Moment {
+    if discards.are_gone_by(time) {
+      earlier.are_gone_by(time) and every candidate in candidates {
+        candidate.times_overtaken < places or candidate.hit.expires <= time
+      }
+    }
+  }
 }
 
 // Counts the final candidates that live at least until `time`.

@@ -2,7 +2,9 @@
 //
 // There's no limit to how many can be waiting for their turn, so they're kept in short blocks, and
 // a call looks inside only those that matter to it.
-import ./blocks { Block, Candidate, are_hopeful, lasting_in, overtaken }
+import ./blocks {
+  Block, Candidate, alive_in, are_hopeful, has_noted, hopeful, lasting_in, overtaken,
+}
 import ./discards { Discards }
 import ./hits { Hit, Rank, is_better, rank_of }
 
@@ -15,7 +17,7 @@ pub type Candidates<T: Owned> { blocks: List<Block<T>>, pub readonly discards: D
   claim every block in @blocks { 1 <= block.candidates.size <= block_limit }
 
 pub fn Candidates.new() -> Candidates<T> {
-  claim result.all().size == 0
+  claim result.all().size == 0 and result.discards.last_expiry is none
 
   Candidates { blocks: [], discards: Discards.new() }
 }
@@ -77,6 +79,13 @@ pub fn Candidates.insert(
   proved require position <= @all().size
   proved require are_hopeful(@all(), places)
   claim identical(@all(), inserted((old self).all(), position, old hit, is_final, places))
+  claim every time: Moment {
+    if @discards.are_gone_by(time) {
+      (old @discards).are_gone_by(time)
+        and alive_in(@all(), time)
+          == alive_in((old self).all(), time) + Int((old hit).expires > time)
+    }
+  }
 
   expires = hit.expires
   if @blocks.is_empty() {
@@ -171,7 +180,12 @@ pub fn Candidates.expire(edit self, now: Moment) {
 // Discards the hits that can't place in a list of this many places. No count changes, since
 // whatever such a hit has overtaken goes too.
 pub fn Candidates.discard_hopeless(edit self, places: Size) {
+  claim identical(@all(), hopeful((old self).all(), places))
+  claim has_noted(@discards, old @discards, (old self).all(), @all())
+
   for edit block in @blocks { block.discard_hopeless(places, edit @discards) }
+  proof hopeful_by_blocks(old @blocks, @blocks, places)
+  proof noted_by_blocks(@discards, old @blocks, @blocks)
   drop_empty(edit @blocks)
 }
 
@@ -202,14 +216,24 @@ fn insert_at<T: Owned>(
     blocks[i].candidates.size <= (old blocks)[i].candidates.size + Int(i == at)
   }
 
+  claim has_noted(discards, old discards, joined(old blocks) + [old candidate], joined(blocks))
+
+  proof joined_around(blocks, at)
   if candidate.is_final {
     expires = candidate.hit.expires
     overtake_all(edit blocks[at + 1..], expires, places, edit discards)
     blocks[at].overtake(offset, expires, places, edit discards)
   }
 
+  proof joined_around(blocks, at)
+  prove has_noted(discards, old discards, joined(old blocks), joined(blocks))
+  spec above = joined(blocks[..at]) + blocks[at].candidates[..offset]
+  spec below = blocks[at].candidates[offset..] + joined(blocks[at + 1..])
+  prove identical(joined(blocks), above + below)
   blocks[at].insert(offset, candidate)
   proof joined_around(blocks, at)
+  prove identical(joined(blocks), above + [old candidate] + below)
+  proof noted_with_one_more(discards, old discards, joined(old blocks), above, old candidate, below)
 }
 
 fn overtake_all<T: Owned>(
@@ -221,10 +245,12 @@ fn overtake_all<T: Owned>(
   proved require every block in blocks { are_hopeful(block.candidates, places) }
   claim identical(joined(blocks), overtaken(joined(old blocks), expires, places))
   claim every i in 0..blocks.size { blocks[i].candidates.size <= (old blocks)[i].candidates.size }
+  claim has_noted(discards, old discards, joined(old blocks), joined(blocks))
 
   for edit block in blocks { block.overtake(0, expires, places, edit discards) }
 
   proof overtaken_by_blocks(old blocks, blocks, expires, places)
+  proof noted_by_blocks(discards, old blocks, blocks)
 }
 
 fn split_if_full<T: Owned>(edit blocks: List<Block<T>>, at: Size) {

@@ -57,6 +57,44 @@ proof fn overtaken_by_blocks<T: Owned>(
   }
 }
 
+proof fn hopeful_by_blocks<T: Owned>(before: [Block<T>], after: [Block<T>], places: Size) {
+  require before.size == after.size
+  require every i in 0..after.size {
+    identical(after[i].candidates, hopeful(before[i].candidates, places))
+  }
+
+  claim identical(joined(after), hopeful(joined(before), places))
+
+  if before.size > 0 {
+    hopeful_by_blocks(before[..before.size - 1], after[..after.size - 1], places)
+  }
+}
+
+proof fn noted_by_blocks<T: Owned>(discards: Discards, before: [Block<T>], after: [Block<T>]) {
+  require before.size == after.size
+  require every i in 0..after.size {
+    has_noted(discards, discards, before[i].candidates, after[i].candidates)
+  }
+
+  claim has_noted(discards, discards, joined(before), joined(after))
+
+  if before.size > 0 {
+    noted_by_blocks(discards, before[..before.size - 1], after[..after.size - 1])
+  }
+}
+
+proof fn noted_with_one_more<T: Owned>(
+  discards: Discards,
+  earlier: Discards,
+  before: [Candidate<T>],
+  above: [Candidate<T>],
+  candidate: Candidate<T>,
+  below: [Candidate<T>],
+) {
+  require has_noted(discards, earlier, before, above + below)
+  claim has_noted(discards, earlier, before + [candidate], above + [candidate] + below)
+}
+
 proof fn expired_by_blocks<T: Owned>(before: [Block<T>], after: [Block<T>], now: Moment) {
   require before.size == after.size
   require every i in 0..after.size {

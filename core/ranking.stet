@@ -3,13 +3,13 @@
 // A hit is overtaken by each final hit that outranks it and lives at least as long. Once that has
 // happened as many times as the list has places, it can never place, and is discarded. What's left
 // is known as the k-skyband.
-import ./blocks { Candidate, lasting_in, overtaken }
+import ./blocks { Candidate, alive_in, hopeful, lasting_in, overtaken }
 import ./candidates { Candidates, are_ranked, first_hits, inserted }
 import ./changes { Changes, are_consistent }
 import ./hits { Hit, ItemId, Rank, is_better, is_ranked, rank_of }
 import ./timetable { Deadlines }
 
-part ranking_proofs, provisional_proofs
+part ranking_proofs, provisional_proofs, places_proofs
 
 pub type Ranking<T: Owned> {
   pub readonly places: Size,
@@ -32,10 +32,16 @@ pub type Ranking<T: Owned> {
   claim identical(@candidates.all(), skyband([], @full, @places, @provisional))
   claim @deadlines.listed == @due()
   claim every now: Moment { @deadlines.are_after(now) == outlive(@candidates.all(), now) }
+  // Once the discards are gone, no hit is missing.
+  claim every now: Moment {
+    if @candidates.discards.are_gone_by(now) {
+      alive_in(@candidates.all(), now) >= unexpired(@full, now).size
+    }
+  }
 
 pub fn Ranking.new(places: Size) -> Ranking<T> {
   claim result.places == places and result.full.size == 0
-  claim result.deadlines == Deadlines {}
+  claim result.deadlines == Deadlines {} and result.discarded_until() is none
 
   Ranking { places, candidates: Candidates.new(), full: proof_only([]) }
 }
@@ -199,9 +205,32 @@ pub fn Ranking.expire(edit self, now: Moment) -> Changes<T>? {
 
 // Changes the number of places, and discards the hits that can then no longer place. It mustn't go
 // up until those that were discarded have expired. Returns none if the list stays as it was.
-pub fn Ranking.set_places(edit self, places: Size) -> Changes<T>? {
+pub fn Ranking.set_places(edit self, places: Size, now: ProofOnly<Moment>) -> Changes<T>? {
+  proved require @is_current(now)
+  proved require places <= @places or if @discarded_until() is some(time) { time <= now }
+  claim @places == places and identical(@provisional, old @provisional) and @is_current(now)
+  claim identical(@full, unexpired(old @full, now))
+  claim is_report_of(result, (old self).full_top(), @full_top())
+
+  proof stale_hits_do_not_matter(self, now)
+  proof skyband_of_unexpired(@full, now, @places, @provisional)
+  proof filter_all(@candidates.all(), candidate => candidate.hit.expires > now)
+  @full = proof_only(unexpired(@full, now))
+  proof skyband_starts_with_top(@full, @places, @provisional)
+  proof skyband_starts_with_top(@full, places, @provisional)
+  proof if places < @places {
+    skyband_of_fewer_places(@full, @places, places, @provisional)
+  } else if places > @places {
+    skyband_of_more_places(@full, @places, places, @provisional)
+  }
+
   if places == @places { return none }
-  before = if @candidates.size() > min(places, @places) { some(@top()) } else { none }
+  before = if @candidates.size() > min(places, @places) {
+    some(@candidates.best(@places))
+  } else {
+    none
+  }
+
   if places < @places { @candidates.discard_hopeless(places) }
   @places = places
   finish_change(edit @deadlines, @candidates, @places, before)

@@ -63,15 +63,15 @@ test "a provisional hit can be withdrawn, whether it's listed, waiting or discar
 test "fewer places discard the hits that can no longer place, and keep those that wait" {
   var ranking = ranking_of(3, [(9, 20), (5, 10), (1, 30)])
   expect ranking.discarded_until() is none and ranking.deadlines.listed == at(10)
-  expect ranking.set_places(1) is not none
+  expect ranking.set_places(1, proof_only(at(0))) is not none
   expect ranking.listed() == [0] and ranking.retained() == 2
   expect ranking.discarded_until() == at(10) and ranking.deadlines.listed == at(20)
 }
 
 test "more places bring in the hits that wait" {
   var ranking = ranking_of(1, [(9, 10), (5, 20)])
-  expect ranking.set_places(3) is not none and ranking.listed() == [0, 1]
-  for places in [3, 4, 2] { expect ranking.set_places(places) is none }
+  expect ranking.set_places(3, proof_only(at(0))) is not none and ranking.listed() == [0, 1]
+  for places in [3, 4, 2] { expect ranking.set_places(places, proof_only(at(0))) is none }
 }
 
 type Small = Int where 0 <= it <= 5
