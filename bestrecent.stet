@@ -323,6 +323,9 @@ fn Matcher.take_in(
   }
 
   id = ItemId(next_number(edit @items_added))
+
+  // `stet prove --thorough` needs this for the callers' claims about panics.
+  prove Int(id) == old @items_added
   if expires > @now {
     if not is_final { @unconfirmed.add(id, Receipt(terms, expires)) }
     scored = Scored { id, expires, scores: @index.scores(terms) }
