@@ -80,8 +80,6 @@ proof fn only_one_has_id<T: Owned>(
   }
 
   skyband_is_part_of(hits, places, provisional)
-  id = candidates[position].hit.id
-  filter_all(candidates[..position], candidate => candidate.hit.id != id)
 }
 
 proof fn discarded_hit_may_be_final<T: Owned>(
