@@ -1,0 +1,88 @@
+#!/bin/sh
+# Checks that a new project which adds the package can be proved and released, and prints the right
+# answer. It tries README.md's examples, and then every call with several types of item.
+#
+# The programs share a cache that starts empty. With --apart, each gets an empty one of its own.
+set -eu
+
+package=$(pwd)
+apart=${1:-}
+work=$(mktemp -d)
+trap 'rm -rf "$work"' EXIT
+
+# Takes a name for the project and what it should print, and reads its main program.
+expect_released() (
+  echo "$1"
+  export STET_CACHE="$work/cache"
+  if [ "$apart" = --apart ]; then rm -rf "$STET_CACHE"; fi
+  stet new "$work/$1" tool empty </dev/null >/dev/null
+  cd "$work/$1"
+  cat >src/main.stet
+  stet add "$package" local/bestrecent >/dev/null
+  stet prove
+  stet release
+  printf '%s\n' "$2" >expected
+  out/main | diff expected -
+)
+
+# Prints the nth whole program in README.md.
+example() {
+  awk -v wanted="$1" '/^import / { seen += 1; inside = 1 } /^```/ { inside = 0 }
+    inside && seen == wanted' README.md
+}
+
+# Prints a program that makes every call, given how to declare Item and how to make one from n.
+every_call() {
+  cat <<END
+import local/bestrecent { Hit, Matcher }
+
+$1
+
+fn item(n: Int) -> Item { $2 }
+
+fn main() {
+  start = Moment.epoch()
+  var matcher = Matcher<Item>.new(start)
+  query = matcher.register([("storm", 1)], places: 1)
+  var updates = matcher.add(item(1), [("storm", 1)], start + 2h)
+  (first, added) = matcher.add_provisional(item(2), [("storm", 2)], start + 1h)
+  (second, corrected) = matcher.correct(first, item(3), [("storm", 3)], start + 1h)
+  matcher.confirm(second)
+  (third, offered) = matcher.add_provisional(item(4), [("storm", 4)], start + 1h)
+  updates += added + corrected + offered + matcher.withdraw(third)
+  updates += matcher.set_places(query, 2)
+  if matcher.next_expiry() is some(due) { updates += matcher.advance(due) }
+
+  var list = List<Hit<Item>>()
+  for update in updates { update.changes.replay(edit list) }
+  Console.print("{updates.size} updates, {matcher.retained(query) else 0} retained")
+  Console.print("{matcher.top(query) == list} {list.map(hit => hit.item.value) == [item(1)]}")
+  Console.print("{matcher.unregister(query)}")
+}
+END
+}
+
+example 1 | expect_released first "Storm tonight scores 3
+Rain all week scores 2"
+
+example 2 | expect_released second "1 list changed
+Storm tomorrow
+too late: no unexpired provisional item has the id 1"
+
+example 3 | expect_released third "Rain all week enters at 1"
+
+answer="7 updates, 1 retained
+true true
+true"
+
+every_call 'type Item = Int' 'n' | expect_released integer "$answer"
+
+every_call 'data Item { id: Int, title: Text, url: Text }' \
+  'Item { id: n, title: "story {n}", url: "/{n}" }' | expect_released texts "$answer"
+
+every_call 'data Item { title: Text, rating: F64 }' \
+  'Item { title: "story {n}", rating: F64(n) }' | expect_released float "$answer"
+
+every_call 'data Item { tags: Set<Text>, votes: Map<Text, Int> }' \
+  'Item { tags: Set.of(["tag {n}"]), votes: Map.of_pairs([("up", n)]) }' |
+  expect_released collections "$answer"
