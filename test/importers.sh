@@ -20,6 +20,13 @@ expect_released() (
   cat >src/main.stet
   stet add "$package" local/bestrecent >/dev/null
   stet prove
+
+  # A proof that passes for these types of item could still fail for another, so none may be needed.
+  if ! stet prove --json | grep -q '"all_claims":\[\]'; then
+    echo "$1 has no claims of its own, but had to prove the package's" >&2
+    exit 1
+  fi
+
   stet release
   printf '%s\n' "$2" >expected
   out/main | diff expected -
