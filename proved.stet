@@ -2,6 +2,7 @@
 // the Matcher's fields, so they would catch a mistake in the definitions that its own claims use.
 import ./bestrecent { Changes, Hit, ItemId, Matcher, QueryId, Score, Update, Weight }
 import ./core/arrival_order { are_alike, are_provisional_alike, has_all_of, has_no_full_ties }
+import ./core/matcher { next_number }
 import ./core/ranking { without_item }
 import ./core/term_index
 
@@ -83,7 +84,7 @@ pub fn copy_follows_add(
   expires: Moment,
 ) -> Bool {
   claim result
-  claim never panics except [bestrecent.next_number, term_index.add_product]
+  claim never panics except [next_number, term_index.add_product]
 
   var list = matcher.top(query) else return true
   updates = matcher.add(item, terms, expires)

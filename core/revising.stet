@@ -1,5 +1,5 @@
 // How a call's items reach the queries that they match, and no others.
-part of bestrecent
+part of matcher
 
 // An item, with its score for each query that it matches.
 data Scored { id: ItemId, expires: Moment, scores: Map<QueryId, Score> }

@@ -1,5 +1,5 @@
 // Why a Matcher's lists, its timetable and its receipts stay in step.
-part of bestrecent
+part of matcher
 
 proof fn listed_hits_are_scheduled<T: Owned>(matcher: Matcher<T>, query: QueryId) {
   claim every hit in matcher.full_top(query) {
