@@ -35,6 +35,7 @@ The refusal is cautious. It also covers a discarded item that has since been wit
 27. Changing a query's places keeps its id, its terms and its turn in the order of updates. It uses up no item's id, and provisional items stay provisional. From then on, every rule goes by the new number.
 28. A query can always be given fewer places, or as many. It can be given more just when every item that it has discarded has reached its expiry time.
 29. A call that fails changes nothing.
+30. A program that imports the package and only makes its calls can be proved and released, whatever its type of item. So no `pub` function has a `proved require`, which would make every importer prove the package's claims again. Make such a function `internal`.
 
 ## Other rules
 - Terms are compared byte for byte. The caller splits text into terms, and folds their case.

@@ -49,7 +49,7 @@ pub fn Block.count_lasting(self, end: Size, time: Moment) -> Size {
 
 // Counts a better final hit against the candidates from `start` on, and discards those that can no
 // longer place.
-pub fn Block.overtake(
+internal fn Block.overtake(
   edit self,
   start: Size,
   expires: Moment,

@@ -69,7 +69,7 @@ pub fn Candidates.position_of(self, hit: Hit<T>) -> Size {
 }
 
 // Adds a hit unless it's already been overtaken `places` times, and discards those that now have.
-pub fn Candidates.insert(
+internal fn Candidates.insert(
   edit self,
   position: Size,
   take hit: Hit<T>,
@@ -122,7 +122,7 @@ pub fn Candidates.insert(
 }
 
 // Returns the position of the hit with this rank, or none if it isn't retained.
-pub fn Candidates.find(self, rank: Rank) -> Size? {
+internal fn Candidates.find(self, rank: Rank) -> Size? {
   proved require are_ranked(@all())
   claim if result is some(position) {
     position < @all().size and rank_of(@all()[position].hit) == rank
@@ -148,7 +148,7 @@ pub fn Candidates.find(self, rank: Rank) -> Size? {
 }
 
 // Removes a hit, and returns it. No count changes, so it should be one that has overtaken nothing.
-pub fn Candidates.remove(edit self, position: Size) -> Hit<T> {
+internal fn Candidates.remove(edit self, position: Size) -> Hit<T> {
   proved require position < @all().size
   claim identical(result, (old self).all()[position].hit)
   claim identical(@all(), (old self).all()[..position] + (old self).all()[position + 1..])

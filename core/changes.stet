@@ -20,23 +20,29 @@ ChangesDoNotFit is Shown {
 
 // Compares two lists that are both in order of rank, by merging them.
 pub fn Changes.between(before: [Hit<T>], after: [Hit<T>]) -> Changes<T> {
-  proved require is_ranked(before), is_ranked(after), are_consistent(before, after)
-  proved require are_consistent(before, before), are_consistent(after, after)
-  claim result.describe(before, after)
+  spec can_compare = are_comparable(before, after)
+
+  claim if can_compare { result.describe(before, after) }
 
   var changes = Changes<T> { exits: [], moves: [], entries: [] }, from = 0, to = 0
   spec var stayers = before[..0]
   while from < before.size or to < after.size {
     invariant identical(without_exits(before[..from], changes.exits), some(stayers))
-    invariant identical(with_entries(stayers, changes.entries), some(after[..to]))
+    invariant if can_compare {
+      identical(with_entries(stayers, changes.entries), some(after[..to]))
+    }
+
     invariant every i in 0..from {
-      every j in to..after.size { is_better(before[i], after[j]) }
+      every j in to..after.size { not can_compare or is_better(before[i], after[j]) }
     }
 
     invariant every j in 0..to {
-      every i in from..before.size { is_better(after[j], before[i]) }
+      every i in from..before.size { not can_compare or is_better(after[j], before[i]) }
     }
 
+    invariant if can_compare { changes.are_real(before, after) }
+    invariant if can_compare { changes.has_moves_up_to(from, before, after) }
+    invariant changes.are_in_order()
     invariant from - changes.exits.size == to - changes.entries.size
     invariant every exit in changes.exits { exit.from < from }
     invariant every entry in changes.entries { entry.to < to }
@@ -69,7 +75,7 @@ pub fn Changes.between(before: [Hit<T>], after: [Hit<T>]) -> Changes<T> {
     }
   }
 
-  proof real_changes_have_right_ids(changes, before, after)
+  proof if can_compare { real_changes_have_right_ids(changes, before, after) }
   changes
 }
 
@@ -341,4 +347,13 @@ spec fn with_entries<T: Owned>(list: [Hit<T>], entries: [Entry<T>]) -> [Hit<T>]?
   so_far = try with_entries(list, entries[..entries.size - 1])
   if entry.to > so_far.size { return none }
   so_far[..entry.to] + [entry.hit] + so_far[entry.to..]
+}
+
+// Whether they could be the same list at two times.
+pub spec fn are_comparable<T: Owned>(before: [Hit<T>], after: [Hit<T>]) -> Bool {
+  is_ranked(before)
+    and is_ranked(after)
+    and are_consistent(before, after)
+    and are_consistent(before, before)
+    and are_consistent(after, after)
 }

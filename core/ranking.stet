@@ -5,7 +5,7 @@
 // is known as the k-skyband.
 import ./blocks { Candidate, alive_in, hopeful, lasting_in, overtaken }
 import ./candidates { Candidates, are_ranked, first_hits, inserted }
-import ./changes { Changes, are_consistent }
+import ./changes { Changes, are_comparable, are_consistent }
 import ./hits { Hit, ItemId, Rank, is_better, is_ranked, rank_of }
 import ./timetable { Deadlines }
 
@@ -67,7 +67,7 @@ pub fn Ranking.discarded_until(self) -> Moment? { @candidates.discards.last_expi
 
 // Takes in a new hit, and discards those that can no longer place. Returns none if the list stays
 // as it was.
-pub fn Ranking.offer(edit self, take hit: Hit<T>, is_final: Bool) -> Changes<T>? {
+internal fn Ranking.offer(edit self, take hit: Hit<T>, is_final: Bool) -> Changes<T>? {
   proved require every earlier in @full { earlier.id < hit.id }
   claim @has_gained(old self, old hit, is_final)
   claim every other in @full { other.id <= (old hit).id }
@@ -94,7 +94,7 @@ pub fn Ranking.offer(edit self, take hit: Hit<T>, is_final: Bool) -> Changes<T>?
 
 // Takes back a provisional hit, if it was offered. It overtook nothing, so nothing that was
 // discarded is needed again. Returns none if the list stays as it was.
-pub fn Ranking.withdraw(edit self, rank: Rank) -> Changes<T>? {
+internal fn Ranking.withdraw(edit self, rank: Rank) -> Changes<T>? {
   proved require @can_settle(rank)
   claim @has_lost(old self, rank.2) and @is_as_current_as(old self)
   claim is_report_of(result, (old self).full_top(), @full_top())
@@ -120,7 +120,12 @@ pub fn Ranking.withdraw(edit self, rank: Rank) -> Changes<T>? {
 }
 
 // Withdraws one hit and offers another, and returns the net change.
-pub fn Ranking.exchange(edit self, rank: Rank, take hit: Hit<T>, is_final: Bool) -> Changes<T>? {
+internal fn Ranking.exchange(
+  edit self,
+  rank: Rank,
+  take hit: Hit<T>,
+  is_final: Bool,
+) -> Changes<T>? {
   proved require @can_settle(rank), every earlier in @full { earlier.id < hit.id }
   claim @places == old @places
   claim identical(@full, with_hit(without_item(old @full, rank.2), old hit))
@@ -143,7 +148,7 @@ pub fn Ranking.exchange(edit self, rank: Rank, take hit: Hit<T>, is_final: Bool)
 
 // Makes a provisional hit final, if it was offered, and discards those that can no longer place. If
 // it has been discarded itself, so has every hit that it would overtake.
-pub fn Ranking.confirm(edit self, rank: Rank) {
+internal fn Ranking.confirm(edit self, rank: Rank) {
   proved require @can_settle(rank)
   claim @has_confirmed(old self, rank.2)
 
@@ -205,7 +210,7 @@ pub fn Ranking.expire(edit self, now: Moment) -> Changes<T>? {
 
 // Changes the number of places, and discards the hits that can then no longer place. It mustn't go
 // up until those that were discarded have expired. Returns none if the list stays as it was.
-pub fn Ranking.set_places(edit self, places: Size, now: ProofOnly<Moment>) -> Changes<T>? {
+internal fn Ranking.set_places(edit self, places: Size, now: ProofOnly<Moment>) -> Changes<T>? {
   proved require @is_current(now)
   proved require places <= @places or if @discarded_until() is some(time) { time <= now }
   claim @places == places and identical(@provisional, old @provisional) and @is_current(now)
@@ -317,14 +322,6 @@ pub spec fn Ranking.can_settle(self, rank: Rank) -> Bool {
 
 spec fn outlive<T: Owned>(candidates: [Candidate<T>], now: Moment) -> Bool {
   every candidate in candidates { candidate.hit.expires > now }
-}
-
-spec fn are_comparable<T: Owned>(before: [Hit<T>], after: [Hit<T>]) -> Bool {
-  is_ranked(before)
-    and is_ranked(after)
-    and are_consistent(before, after)
-    and are_consistent(before, before)
-    and are_consistent(after, after)
 }
 
 pub spec fn marked(provisional: SpecSet<ItemId>, id: ItemId, is_final: Bool) -> SpecSet<ItemId> {

@@ -27,7 +27,7 @@ pub fn TermIndex.new() -> TermIndex {
   TermIndex {}
 }
 
-pub fn TermIndex.add(edit self, query: QueryId, terms: [(Str, Weight)]) {
+internal fn TermIndex.add(edit self, query: QueryId, terms: [(Str, Weight)]) {
   proved require @lacks(query)
   claim @has_terms(query, terms)
   claim @differs_only_in(query, old self)

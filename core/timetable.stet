@@ -35,7 +35,7 @@ pub fn Timetable.next_due(self, now: Moment) -> QueryId? {
   @listed.next_due(now) else @waiting.next_due(now)
 }
 
-pub fn Timetable.move(edit self, query: QueryId, from: Deadlines, to: Deadlines) {
+internal fn Timetable.move(edit self, query: QueryId, from: Deadlines, to: Deadlines) {
   proved require @has(query, from), @has_room()
   claim @has(query, to)
   claim every other: QueryId {

@@ -34,7 +34,7 @@ pub fn Unconfirmed.new() -> Unconfirmed {
   Unconfirmed {}
 }
 
-pub fn Unconfirmed.add(edit self, id: ItemId, take receipt: Receipt) {
+internal fn Unconfirmed.add(edit self, id: ItemId, take receipt: Receipt) {
   proved require not @receipts.has(id)
   claim identical(@receipts.get(id), some(old receipt)) and @differs_only_in(id, old self)
 
