@@ -52,6 +52,25 @@ proof fn skyband_without_item<T: Owned>(
   }
 }
 
+// Taking an item out leaves no more of the unexpired hits missing from the candidates than before.
+proof fn withdrawal_misses_no_more<T: Owned>(
+  hits: [Hit<T>],
+  id: ItemId,
+  now: Moment,
+  places: Size,
+  provisional: SpecSet<ItemId>,
+) {
+  spec candidates = skyband([], hits, places, provisional)
+  spec others = candidates.filter(candidate => candidate.hit.id != id)
+
+  claim unexpired(without_item(hits, id), now).size - alive_in(others, now)
+    <= unexpired(hits, now).size - alive_in(candidates, now)
+
+  if hits.size > 0 {
+    withdrawal_misses_no_more(hits[..hits.size - 1], id, now, places, provisional)
+  }
+}
+
 proof fn less_is_still_ranked<T: Owned>(hits: [Hit<T>], id: ItemId) {
   spec rest = without_item(hits, id)
 

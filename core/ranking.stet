@@ -116,6 +116,15 @@ internal fn Ranking.withdraw(edit self, rank: Rank) -> Changes<T>? {
     identical(first_hits(@candidates.all(), @places), (old self).full_top())
   }
 
+  // Without this the search is long, and fails for some importers' types of item.
+  prove every now: Moment {
+    if @candidates.discards.are_gone_by(now) {
+      alive_in(@candidates.all(), now) >= unexpired(@full, now).size
+    }
+  } by {
+    withdrawal_misses_no_more(old @full, rank.2, now, @places, @provisional)
+  }
+
   finish_change(edit @deadlines, @candidates, @places, before)
 }
 
