@@ -15,6 +15,9 @@ pub type Block<T: Owned> {
 
   // It's the start of time if none is final, since an optional is slower to work out.
   latest_final: Moment,
+
+  // The most candidates that it has held since it last gave back its spare room.
+  most_held: Size,
 }
   claim every candidate in @candidates { @earliest <= candidate.hit.expires }
   claim @candidates.is_empty()
@@ -24,8 +27,15 @@ pub type Block<T: Owned> {
   }
 
 // The range of an empty block means nothing.
-pub fn Block.of(take candidates: List<Candidate<T>>) -> Block<T> {
+//
+// A List keeps its room when items leave it, so say how many this one has held. It's shrunk only
+// once most of those have gone, so that a block whose size wavers isn't copied each time.
+pub fn Block.of(take candidates: List<Candidate<T>>, most_held: Size = 0) -> Block<T> {
   claim identical(result.candidates, old candidates)
+
+  is_sparse = candidates.size < most_held / 2
+  if is_sparse { candidates.shrink_to_fit() }
+  held = if is_sparse { candidates.size } else { max(most_held, candidates.size) }
 
   var earliest = candidates.first()?.hit.expires else Moment.epoch()
   var latest_final = start_of_time
@@ -35,7 +45,7 @@ pub fn Block.of(take candidates: List<Candidate<T>>) -> Block<T> {
     if candidate.is_final { latest_final = max(latest_final, expires) }
   }
 
-  Block { candidates, earliest, latest_final }
+  Block { candidates, earliest, latest_final, most_held: held }
 }
 
 // Counts the final hits before `end` that live at least until `time`.
@@ -75,7 +85,7 @@ internal fn Block.overtake(
   prove has_noted(discards, old discards, old @candidates, @candidates)
   prove has_noted(discards, old discards, @candidates, hopeful(@candidates, places))
   @candidates.retain(candidate => candidate.times_overtaken < places)
-  self = Block.of(replace(edit @candidates, []))
+  self = Block.of(replace(edit @candidates, []), @most_held)
 }
 
 // It also notes those that will have to go, since a second pass would slow every arrival.
@@ -105,7 +115,7 @@ pub fn Block.discard_hopeless(edit self, places: Size, edit discards: Discards) 
   }
 
   @candidates.retain(candidate => candidate.times_overtaken < places)
-  self = Block.of(replace(edit @candidates, []))
+  self = Block.of(replace(edit @candidates, []), @most_held)
 }
 
 pub fn Block.insert(edit self, offset: Size, take candidate: Candidate<T>) {
@@ -119,6 +129,7 @@ pub fn Block.insert(edit self, offset: Size, take candidate: Candidate<T>) {
   @earliest = if @candidates.is_empty() { expires } else { min(@earliest, expires) }
   if candidate.is_final { @latest_final = max(@latest_final, expires) }
   @candidates.insert(offset, candidate)
+  @most_held = max(@most_held, @candidates.size)
 }
 
 pub fn Block.remove(edit self, offset: Size) -> Candidate<T> {
@@ -127,7 +138,7 @@ pub fn Block.remove(edit self, offset: Size) -> Candidate<T> {
   claim identical(@candidates, (old @candidates)[..offset] + (old @candidates)[offset + 1..])
 
   removed = @candidates.remove(offset)
-  self = Block.of(replace(edit @candidates, []))
+  self = Block.of(replace(edit @candidates, []), @most_held)
   removed
 }
 
@@ -138,13 +149,13 @@ pub fn Block.expire(edit self, now: Moment) {
   if @earliest > now { return }
 
   @candidates.retain(candidate => candidate.hit.expires > now)
-  self = Block.of(replace(edit @candidates, []))
+  self = Block.of(replace(edit @candidates, []), @most_held)
 }
 
 pub fn Block.append(edit self, next: Block<T>) {
   claim identical(@candidates, old @candidates + next.candidates)
 
-  self = Block.of(@candidates + next.candidates)
+  self = Block.of(@candidates + next.candidates, @most_held)
 }
 
 // Removes the second half, and returns it.
@@ -153,7 +164,7 @@ pub fn Block.split(edit self) -> Block<T> {
   claim @candidates.size == (old @candidates).size / 2
 
   second_half = @candidates.split_off(@candidates.size / 2)
-  self = Block.of(replace(edit @candidates, []))
+  self = Block.of(replace(edit @candidates, []), @most_held)
   Block.of(second_half)
 }
 

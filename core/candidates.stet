@@ -294,7 +294,11 @@ fn drop_empty<T: Owned>(edit blocks: List<Block<T>>) {
   claim every block in blocks { 1 <= block.candidates.size <= block_limit }
 
   proof empty_blocks_add_nothing(blocks)
+  count = blocks.size
   blocks.retain(block => block.candidates.size > 0)
+
+  // Otherwise each query would keep room for the largest backlog that it ever had.
+  if blocks.size < count { blocks.shrink_to_fit() }
 }
 
 // The claims are written in terms of these definitions.
