@@ -30,7 +30,7 @@ The refusal is cautious. It also covers a discarded item that has since been wit
 22. A query's or an item's id means something only to the matcher that gave it. Another matcher's isn't detected.
 23. Just the unexpired provisional items can be withdrawn, corrected or confirmed, whether or not any query matches or retains them. A refusal changes nothing, and uses up no id.
 24. Confirming an item changes no list, and the item keeps its id and its rank.
-25. Memory may depend on the number of queries, and on the most that the whole matcher has held at one time. It doesn't grow with the number of items that have expired or been withdrawn, corrected or discarded, however they were spread over the queries, even if no list changes and nothing is confirmed.
+25. Memory may depend on the number of queries, and on the most that the whole matcher has held at one time. It doesn't grow with the number of items that have expired or been withdrawn, corrected or discarded, however they were spread over the queries, even if no list changes and nothing is confirmed. Nor does it grow with the number of queries that have been unregistered.
 26. Changing a query's places looks at no other query, and changes nothing about any. It takes time in proportion to what that query retains.
 27. Changing a query's places keeps its id, its terms and its turn in the order of updates. It uses up no item's id, and provisional items stay provisional. From then on, every rule goes by the new number.
 28. A query can always be given fewer places, or as many. It can be given more just when every item that it has discarded has reached its expiry time.

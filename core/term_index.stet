@@ -6,10 +6,30 @@ pub type QueryId = distinct Int
 
 pub type Weight = i32
 
-// The two maps hold the same pairs of a term and a query. A weight is an Int here, since those of a
-// term that a query repeats are added up.
+// The queries that have one term.
+type Postings {
+  // A weight is an Int here, since those of a term that a query repeats are added up.
+  weights: Map<QueryId, Int> = Map(),
+
+  // How many have left since the map last gave back its spare room.
+  removals: Size = 0,
+}
+
+// A Map keeps its room when entries leave it. Shrinking it visits those that stay, so that waits
+// until more than that many have left.
+fn Postings.remove(edit self, query: QueryId) {
+  @weights.swap_remove(query)
+  if @removals < @weights.size {
+    @removals += 1
+  } else {
+    @weights.shrink_to_fit()
+    @removals = 0
+  }
+}
+
+// The two maps hold the same pairs of a term and a query.
 pub type TermIndex {
-  weights_by_term: Map<Text, Map<QueryId, Int>> = Map(),
+  postings_by_term: Map<Text, Postings> = Map(),
   terms_by_query: Map<QueryId, Set<Text>> = Map(),
 }
   claim every query: QueryId {
@@ -18,7 +38,7 @@ pub type TermIndex {
     }
   }
   // A query that's removed leaves nothing behind.
-  claim every _, weights in @weights_by_term { weights.size > 0 }
+  claim every _, postings in @postings_by_term { postings.weights.size > 0 }
   claim every _, terms in @terms_by_query { terms.size > 0 }
 
 pub fn TermIndex.new() -> TermIndex {
@@ -36,7 +56,8 @@ internal fn TermIndex.add(edit self, query: QueryId, terms: [(Str, Weight)]) {
     invariant @has_terms(query, terms[..at])
     invariant @differs_only_in(query, old self)
 
-    add_weight(edit @weights_by_term.get_or_insert(term, Map()).get_or_insert(query, 0), weight)
+    edit postings = @postings_by_term.get_or_insert(term, Postings {})
+    add_weight(edit postings.weights.get_or_insert(query, 0), weight)
     @terms_by_query.get_or_insert(query, Set()).add(term)
   }
 }
@@ -50,9 +71,9 @@ pub fn TermIndex.remove(edit self, query: QueryId) {
     invariant every other: Text { @has(query, other) == _rest.has(other) }
     invariant @differs_only_in(query, old self)
 
-    edit weights = @weights_by_term[term]
-    weights.swap_remove(query)
-    if weights.is_empty() { @weights_by_term.swap_remove(term) }
+    edit postings = @postings_by_term[term]
+    postings.remove(query)
+    if postings.weights.is_empty() { @postings_by_term.swap_remove(term) }
   }
 }
 
@@ -69,7 +90,8 @@ pub fn TermIndex.scores(self, terms: [(Str, Weight)]) -> Map<QueryId, Score> {
     invariant every other: QueryId { (scores.get(other) else 0) == @score(other, terms[..at]) }
 
     prove @shared_terms(terms[..=at]) <= @shared_terms(terms)
-    weights = @weights_by_term.get(term) else continue
+    postings = @postings_by_term.get(term) else continue
+    weights = postings.weights
     for query, query_weight in weights {
       invariant add_product.calls.size + _rest.size() == @shared_terms(terms[..=at])
       invariant every other: QueryId {
@@ -101,11 +123,11 @@ pub fn add_product(edit score: Score, query_weight: Int, item_weight: Weight) {
 // The claims are written in terms of these definitions.
 
 pub spec fn TermIndex.has(self, query: QueryId, term: Str) -> Bool {
-  @weights_by_term.get(term) is some(weights) and weights.has(query)
+  @postings_by_term.get(term) is some(postings) and postings.weights.has(query)
 }
 
 pub spec fn TermIndex.weight(self, query: QueryId, term: Str) -> Int {
-  if @weights_by_term.get(term) is some(weights) { weights.get(query) else 0 } else { 0 }
+  if @postings_by_term.get(term) is some(postings) { postings.weights.get(query) else 0 } else { 0 }
 }
 
 // Whether the query has just these terms, each with the total of the weights given for it.
@@ -132,7 +154,7 @@ pub spec fn TermIndex.score(self, query: QueryId, terms: [(Str, Weight)]) -> Int
 
 // Counts each of an item's terms once for each query that has it.
 pub spec fn TermIndex.shared_terms(self, terms: [(Str, Weight)]) -> Int {
-  terms.sum(((term, _)) => @weights_by_term.get(term)?.size else 0)
+  terms.sum(((term, _)) => @postings_by_term.get(term)?.weights.size else 0)
 }
 
 // Whether the query has the same terms in both indexes, with the same weights.

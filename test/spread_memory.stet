@@ -12,7 +12,6 @@ const items = 600_000
 // What stays may have room to grow, and the heap is measured in whole pages.
 const bytes_per_query = 256
 const bytes_per_lasting_item = 768
-const bytes_per_registration = 1500
 const spare_bytes = 128 << 10
 
 type Fate = expires | withdrawn | corrected | overtaken | outconfirmed | fewer_places
@@ -80,14 +79,16 @@ fn Load.stays_level(self) -> Bool {
 fn terms_stay_level(burst: Size) -> Bool {
   var matcher = Matcher<Int>.new(Moment.epoch()), before = 0
   terms = items / burst
+  for n in 0..terms { _ = matcher.register([("w{n}", 1)], places: 1) }
+
   for n in 0..terms {
     if n == 3 { before = memory_left() }
     queries = List.filled_by(burst, _ => matcher.register([("w{n}", 1)], places: 1))
-    for query in queries[1..] { _ = matcher.unregister(query) }
+    for query in queries { _ = matcher.unregister(query) }
   }
 
   growth = before - memory_left()
-  allowed = spare_bytes + terms * bytes_per_registration
+  allowed = spare_bytes + terms * bytes_per_query
   Console.print("{burst} queries for each term: grew by {growth} bytes, and may by {allowed}")
   matcher.add(0, [("w0", 1)], matcher.now + 1m).size == 1 and growth <= allowed
 }
