@@ -114,6 +114,9 @@ pub fn Block.discard_hopeless(edit self, places: Size, edit discards: Discards) 
     if candidate.times_overtaken >= places { discards.note(candidate.hit.expires) }
   }
 
+  // These steps spare a long search, which an importer's proof may not get.
+  prove has_noted_hopeless(discards, old discards, @candidates, places)
+  prove has_noted(discards, old discards, @candidates, hopeful(@candidates, places))
   @candidates.retain(candidate => candidate.times_overtaken < places)
   self = Block.of(replace(edit @candidates, []), @most_held)
 }

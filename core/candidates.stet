@@ -48,6 +48,9 @@ pub fn Candidates.first_expiry(self) -> Moment? {
 
   var first = (try @blocks.first()).earliest
   for block in @blocks { first = min(first, block.earliest) }
+
+  // This spares a long search, which an importer's proof may not get.
+  proof earliest_of_blocks(@blocks, first)
   first
 }
 

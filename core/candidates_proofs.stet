@@ -28,6 +28,16 @@ proof fn empty_blocks_add_nothing<T: Owned>(blocks: [Block<T>]) {
   if blocks.size > 0 { empty_blocks_add_nothing(blocks[..blocks.size - 1]) }
 }
 
+proof fn earliest_of_blocks<T: Owned>(blocks: [Block<T>], time: Moment) {
+  require every block in blocks { block.candidates.size > 0 and time <= block.earliest }
+  claim every candidate in joined(blocks) { time <= candidate.hit.expires }
+  claim if any block in blocks { block.earliest == time } {
+    any candidate in joined(blocks) { candidate.hit.expires == time }
+  }
+
+  if blocks.size > 0 { earliest_of_blocks(blocks[..blocks.size - 1], time) }
+}
+
 proof fn lasting_grows<T: Owned>(
   candidates: [Candidate<T>],
   end: Int,

@@ -316,6 +316,16 @@ fn Matcher.take_in(
   proof if revision.withdrawn is some(gone) { receipt_finds_every_hit(old self, gone) }
   updates = revise_lists(edit @rankings, edit @expiries, revision)
   proof lists_follow_revision(old self, revision, @rankings, @unconfirmed)
+
+  // These steps spare a long search, which an importer's proof may not get.
+  prove revision.withdrawn?.id == replaced
+  prove every query: QueryId {
+    if revision.arrival is some(arrival) and @has(query) and @matches(query, terms) {
+      Score.of(@score(query, terms)) is some(score)
+        and identical(arrival.hit_in(query), some(Hit { id, score, expires, item: arrival.item }))
+    }
+  }
+
   (id, updates)
 }
 

@@ -247,6 +247,14 @@ internal fn Ranking.set_places(edit self, places: Size, now: ProofOnly<Moment>) 
 
   if places < @places { @candidates.discard_hopeless(places) }
   @places = places
+
+  // This spares a long search, which an importer's proof may not get.
+  prove if before is some(old_list) {
+    are_comparable(old_list, first_hits(@candidates.all(), places))
+  } by {
+    tops_are_comparable(@full, old @places, places)
+  }
+
   finish_change(edit @deadlines, @candidates, @places, before)
 }
 
