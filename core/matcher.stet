@@ -458,6 +458,8 @@ pub fn Matcher.retained(self, query: QueryId) -> Size? {
 }
 
 // Returns the earliest time at which `advance` would change a list, or none if they're all empty.
+// An item that's in no list may expire sooner, so also advance to the present before each call that
+// adds, withdraws, corrects or confirms an item, or changes a list's places.
 pub fn Matcher.next_expiry(self) -> Moment? {
   claim never panics
   claim terminates

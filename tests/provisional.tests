@@ -146,3 +146,13 @@ test "50,000 provisional items all wait, until enough of the best are confirmed"
   desk.matcher.confirm(ids[24_995])
   expect desk.retained() == 5
 }
+
+test "advancing before a withdrawal keeps out a waiting item that has expired" {
+  var desk = Desk(places: 1)
+  p = desk.add_provisional("p", 5, expires: 60)
+  desk.add("a", 3, expires: 10)
+  expect desk.matcher.next_expiry() == at(60)
+  expect desk.matcher.advance(at(30)).is_empty()
+  expect told(desk.matcher.withdraw(p)) == ["#0 exits from 0"]
+  expect desk.matcher.next_expiry() is none
+}
