@@ -15,7 +15,7 @@ The refusal is cautious. It also covers a discarded item that has since been wit
 7. A query keeps the terms that it was registered with.
 8. Updates come in order of registration, and each kind of change in order of position, with no repeats.
 9. `next_expiry` is exactly when `advance` would next change a list, even if a waiting item expires sooner.
-10. Adding, withdrawing, correcting, confirming and `advance` stay quick when 50,000 items wait below a list, whether provisional, final or mixed.
+10. Adding, withdrawing, correcting, confirming and `advance` stay quick when 50,000 items wait below a short list, whether provisional, final or mixed. Their cost may grow with the list's length, even when the list doesn't change.
 11. The higher score wins, then the later expiry, and then the later arrival. Every rule that speaks of a ranking or of a better item uses this order.
 12. The same items, each as final or provisional as before, added in any order while the clock stands still, give the same lists and the same counts retained, so long as no two tie on both score and expiry.
 13. `replay` accepts just the changes that fit the list, as README.md defines that. It never panics, and a refusal changes nothing.

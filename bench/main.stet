@@ -50,8 +50,28 @@ fn falling_scores(items: Size) {
   run("falling scores", edit matcher, [query], items, item => [("word", Weight(items - item))])
 }
 
+// Confirms items of random life, in random order, while they wait below a list that never changes.
+fn confirming(list_size: Size, items: Size) {
+  var rng = random.new(1), matcher = Matcher<Int>.new(Moment.epoch())
+  _ = matcher.register([("word", 1)], list_size)
+  for n in 0..list_size {
+    _ = matcher.add_provisional(n, [("word", Weight(-n))], matcher.now + 24h)
+  }
+
+  var ids = List.filled_by(items, n => {
+    expires = matcher.now + 1s * (1 + rng.below(items))
+    matcher.add_provisional(n, [("word", Weight(-list_size - n))], expires).0
+  })
+
+  rng.shuffle(edit ids)
+  start = Clock.monotonic()
+  for id in ids { matcher.confirm(id) }
+  Console.print("confirming {items} items below {list_size} places: {Clock.monotonic() - start}")
+}
+
 fn main() {
   typical(1_000, 500_000)
   typical(100_000, 200_000)
   falling_scores(100_000)
+  for list_size in [5, 1_000, 5_000] { confirming(list_size, 50_000) }
 }
