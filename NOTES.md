@@ -1,9 +1,7 @@
 # Notes
 
 ## Open questions
-**Should a query keep spare items, so that its list can always grow?** The ticket for `set_places` asks that more places be filled with the next best matches, but those may already have been discarded, as its own first case requires. Growing then would break rules 1 and 2, so it's refused until the discarded items have expired (rule 28). A busy query can therefore seldom grow, and nor can a panel that lost items when it was collapsed. Letting it would take a new setting, such as the most places that a query may ever have, and a change to rule 3.
-
-The refusal is cautious. It also covers a discarded item that has since been withdrawn, or that is too far down to place even in the longer list. Telling those apart in every case takes a record of each discarded item, which would cost the memory that rule 3 saves, and slow the other calls.
+None.
 
 ## Rules that must always hold
 1. Each list equals the top of a full ranking of the unexpired matching items that arrived since its query was registered, less those withdrawn or replaced by a correction.
@@ -33,7 +31,7 @@ The refusal is cautious. It also covers a discarded item that has since been wit
 25. Memory may depend on the number of queries, and on the most that the whole matcher has held at one time. It doesn't grow with the number of items that have expired or been withdrawn, corrected or discarded, however they were spread over the queries, even if no list changes and nothing is confirmed. Nor does it grow with the number of queries that have been unregistered.
 26. Changing a query's places looks at no other query, and changes nothing about any. It takes time in proportion to what that query retains.
 27. Changing a query's places keeps its id, its terms and its turn in the order of updates. It uses up no item's id, and provisional items stay provisional. From then on, every rule goes by the new number.
-28. A query can always be given fewer places, or as many. It can be given more just when every item that it has discarded has reached its expiry time.
+28. A query can always be given fewer places, or as many. It can be given more just when every item that it has discarded has reached its expiry time, even one that was later withdrawn. It keeps no spare items for that.
 29. A call that fails changes nothing.
 30. A program that imports the package and only makes its calls can be proved and released, whatever its type of item. So no `pub` function has a `proved require`, which would make every importer prove the package's claims again. Make such a function `internal`.
 

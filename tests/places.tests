@@ -110,6 +110,17 @@ test "a list can't grow even if a discarded item would only place in it later" {
   desk.expect_refused(2, :discarded_until(at(30)))
 }
 
+test "a list can't grow even if the item that it discarded has been withdrawn" {
+  var desk = Desk(places: 1)
+  desk.add("a", 2, expires: 90)
+  p = desk.add_provisional("p", 1, expires: 60)
+  expect desk.matcher.withdraw(p).is_empty()
+  desk.expect_refused(2, :discarded_until(at(60)))
+
+  expect desk.matcher.advance(at(60)).is_empty()
+  expect desk.set_places(2).is_empty()
+}
+
 type Cause = better_arrival | confirmation | fewer_places | no_places
 
 test "a list can't grow however an item came to be discarded" {
