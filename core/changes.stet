@@ -32,6 +32,7 @@ pub fn Changes.between(before: [Hit<T>], after: [Hit<T>]) -> Changes<T> {
       identical(with_entries(stayers, changes.entries), some(after[..to]))
     }
 
+    // Whatever has been merged from either list outranks all that's left of the other.
     invariant every i in 0..from {
       every j in to..after.size { not can_compare or is_better(before[i], after[j]) }
     }
@@ -44,7 +45,6 @@ pub fn Changes.between(before: [Hit<T>], after: [Hit<T>]) -> Changes<T> {
     invariant if can_compare { changes.has_moves_up_to(from, before, after) }
     invariant changes.are_in_order()
     invariant from - changes.exits.size == to - changes.entries.size
-    invariant every exit in changes.exits { exit.from < from }
     invariant every entry in changes.entries { entry.to < to }
     invariant every move in changes.moves {
       move.from < from

@@ -111,6 +111,8 @@ internal fn Ranking.withdraw(edit self, rank: Rank) -> Changes<T>? {
   position = try found
   before = if position < @places { some(@candidates.best(@places)) } else { none }
   _ = @candidates.remove(position)
+
+  // The candidates are now what they would be if the hit had never been offered.
   prove identical(@candidates.all(), skyband([], @full, @places, @provisional))
   prove if position >= @places {
     identical(first_hits(@candidates.all(), @places), (old self).full_top())
@@ -162,7 +164,6 @@ internal fn Ranking.confirm(edit self, rank: Rank) {
   claim @has_confirmed(old self, rank.2)
 
   found = @find(rank)
-  proof skyband_starts_with_top(@full, @places, @provisional)
   proof if found is some(at) {
     skyband_after_confirming(@full, at, @places, @provisional)
   } else {
@@ -176,6 +177,8 @@ internal fn Ranking.confirm(edit self, rank: Rank) {
   hit = @candidates.remove(position)
   proof inserted_outlive(@candidates.all(), position, hit, true, @places)
   @candidates.insert(position, hit, is_final: true, places: @places)
+
+  // The candidates are now what they would be if the hit had been final all along.
   prove identical(@candidates.all(), skyband([], @full, @places, @provisional))
   _ = finish_change(edit @deadlines, @candidates, @places, before: none)
 }
