@@ -7,7 +7,6 @@ import runtime
 import tasks
 
 const year = 24h * 365
-const items = 600_000
 
 // What stays may have room to grow, and the heap is measured in whole pages.
 const bytes_per_query = 256
@@ -56,11 +55,14 @@ fn Load.pass_through(
   lasting
 }
 
+// How many bursts it takes for any room that they leave behind to show.
+fn turns(burst: Size) -> Size { 100 + 50_000 / burst }
+
 fn memory_left() -> Int { runtime.read(:memory_left) else panic("it has a limit") }
 
 fn Load.stays_level(self) -> Bool {
   var matcher = Matcher<Int>.new(Moment.epoch()), rng = random.new(@burst)
-  queries = List.filled_by(items / @burst, n => matcher.register([("w{n}", 1)], places: 2))
+  queries = List.filled_by(turns(@burst), n => matcher.register([("w{n}", 1)], places: 2))
   for n in 0..queries.size { _ = matcher.add(-1, [("w{n}", -1)], matcher.now + 2 * year) }
 
   for query in queries[..3] { _ = @pass_through(edit matcher, query, edit rng) }
@@ -78,7 +80,7 @@ fn Load.stays_level(self) -> Bool {
 // Likewise, a term keeps memory only for the queries that still have it.
 fn terms_stay_level(burst: Size) -> Bool {
   var matcher = Matcher<Int>.new(Moment.epoch()), before = 0
-  terms = items / burst
+  terms = turns(burst)
   for n in 0..terms { _ = matcher.register([("w{n}", 1)], places: 1) }
 
   for n in 0..terms {
@@ -98,7 +100,7 @@ fn main() -> u8 {
   var rng = random.new(1), failures = 0
   for fate in Fate.all {
     for smallest in [20, 200, 4000] {
-      for rarity in [50 + rng.below(200), items] {
+      for rarity in [50 + rng.below(200), 1_000_000] {
         load = Load { fate, burst: smallest + rng.below(smallest), rarity }
         if not tasks.isolated(limits, f: () => load.stays_level()) { failures += 1 }
       }
