@@ -1,14 +1,10 @@
-fn at(seconds: Int) -> Moment { Moment.from_seconds(seconds) }
-
-fn listed(matcher: Matcher<Text>, query: QueryId) -> List<Text> {
-  (matcher.top(query) else panic("it's registered")).map(hit => hit.item.value)
-}
+import ./tests/desk { Desk }
+import ./tests/times { at }
 
 test "an arrival reports who entered, moved and left" {
-  var matcher = Matcher<Text>.new(at(0))
-  query = matcher.register([("tide", 2)], 2)
-  _ = matcher.add("low", [("tide", 1)], at(60))
-  _ = matcher.add("middle", [("tide", 2)], at(60))
+  var desk = Desk(places: 2, terms: [("storm", 2)])
+  desk.add("low", 1)
+  desk.add("middle", 2)
 
   high = Hit<Text> { id: ItemId(2), score: 6, expires: at(30), item: Frozen.of("high") }
   expected = Changes<Text> {
@@ -17,56 +13,54 @@ test "an arrival reports who entered, moved and left" {
     entries: [Entry { hit: high, to: 0 }],
   }
 
-  expect matcher.add("high", [("tide", 3)], at(30)) == [Update { query, changes: expected }]
+  expect desk.add("high", 3, expires: 30) == [Update { query: desk.query, changes: expected }]
 }
 
 test "an item is gone at its expiry time, and the runner-up returns" {
-  var matcher = Matcher<Text>.new(at(0))
-  query = matcher.register([("tide", 1)], 1)
-  _ = matcher.add("lasting", [("tide", 1)], at(60))
-  _ = matcher.add("brief", [("tide", 9)], at(30))
-  expect matcher.next_expiry() == at(30)
-  expect matcher.advance(at(30) - 1us).is_empty() and listed(matcher, query) == ["brief"]
-  expect matcher.advance(at(30)).size == 1 and listed(matcher, query) == ["lasting"]
+  var desk = Desk(places: 1)
+  desk.add("lasting", 1)
+  desk.add("brief", 9, expires: 30)
+  expect desk.matcher.next_expiry() == at(30)
+  expect desk.matcher.advance(at(30) - 1us).is_empty() and desk.listed() == ["brief"]
+  expect desk.matcher.advance(at(30)).size == 1 and desk.listed() == ["lasting"]
 }
 
 test "a jump of the clock reports only the net change" {
-  var matcher = Matcher<Text>.new(at(0))
-  query = matcher.register([("tide", 1)], 1)
-  _ = matcher.add("first", [("tide", 2)], at(10))
-  _ = matcher.add("second", [("tide", 1)], at(20))
+  var desk = Desk(places: 1)
+  desk.add("first", 2, expires: 10)
+  desk.add("second", 1, expires: 20)
 
+  far_future = Moment.from_seconds(500_000_000_000)
   expected = Changes<Text> { exits: [Exit { id: ItemId(0), from: 0 }], moves: [], entries: [] }
-  expect matcher.advance(at(500_000_000_000)) == [Update { query, changes: expected }]
-  expect matcher.retained(query) == 0 and matcher.next_expiry() is none
+  expect desk.matcher.advance(far_future) == [Update { query: desk.query, changes: expected }]
+  expect desk.retained() == 0 and desk.matcher.next_expiry() is none
 }
 
 test "a query never sees an item that came before it, or one that came already expired" {
-  var matcher = Matcher<Text>.new(at(10))
-  early = matcher.register([("tide", 1)], 5)
-  _ = matcher.add("old", [("tide", 1)], at(60))
-  late = matcher.register([("tide", 1)], 5)
-  expect matcher.add("stale", [("tide", 1)], at(10)).is_empty()
-  _ = matcher.add("new", [("tide", 1)], at(60))
-  expect listed(matcher, early) == ["new", "old"] and listed(matcher, late) == ["new"]
+  var desk = Desk(places: 5)
+  _ = desk.matcher.advance(at(10))
+  desk.add("old", 1)
+  late = desk.matcher.register([("storm", 1)], 5)
+  expect desk.add("stale", 1, expires: 10).is_empty()
+  desk.add("new", 1)
+  expect desk.listed() == ["new", "old"] and desk.listed_for(late) == ["new"]
 }
 
 test "the clock can stand still, but can't go back" {
   var matcher = Matcher<Text>.new(at(10))
   expect matcher.advance(at(10)).is_empty()
-  expect matcher.advance(at(9)) fails ClockWentBack { .. }
+  expect matcher.advance(at(10) - 1s) fails ClockWentBack { .. }
   expect matcher.now == at(10)
 }
 
 test "an unregistered query is forgotten, and its id isn't reused" {
-  var matcher = Matcher<Text>.new(at(0))
-  query = matcher.register([("tide", 1)], 5)
-  _ = matcher.add("news", [("tide", 1)], at(60))
-  expect matcher.unregister(query)
-  expect not matcher.unregister(query)
-  expect matcher.add("more", [("tide", 1)], at(60)).is_empty() and matcher.next_expiry() is none
-  expect matcher.register([("tide", 1)], 5) != query
-  expect matcher.top(query) is none and matcher.retained(query) is none
+  var desk = Desk(places: 5)
+  desk.add("news", 1)
+  expect desk.matcher.unregister(desk.query)
+  expect not desk.matcher.unregister(desk.query)
+  expect desk.add("more", 1).is_empty() and desk.matcher.next_expiry() is none
+  expect desk.matcher.register([("storm", 1)], 5) != desk.query
+  expect desk.matcher.top(desk.query) is none and desk.retained() is none
 }
 
 test "a refused advance says what time it is, and what time was asked for" {
@@ -76,14 +70,14 @@ test "a refused advance says what time it is, and what time was asked for" {
 }
 
 test "a query may have no terms, an empty term, no places or the most places" {
-  var matcher = Matcher<Text>.new(at(0))
-  termless = matcher.register([], 5)
-  placeless = matcher.register([("", 1)], 0)
-  endless = matcher.register([("", 1)], 1 << 56)
-  expect matcher.add("termless", [], at(60)).is_empty()
-  expect matcher.add("blank", [("", -1)], at(60)).map(update => update.query) == [endless]
-  expect listed(matcher, endless) == ["blank"]
-  expect matcher.retained(termless) == 0 and matcher.retained(placeless) == 0
-  for query in [termless, placeless, endless] { expect matcher.unregister(query) }
-  expect matcher.next_expiry() is none
+  var desk = Desk(places: 1 << 56, terms: [("", 1)])
+  endless = desk.query
+  termless = desk.matcher.register([], 5)
+  placeless = desk.matcher.register([("", 1)], 0)
+  expect desk.matcher.add("termless", [], at(60)).is_empty()
+  expect desk.matcher.add("blank", [("", -1)], at(60)).map(update => update.query) == [endless]
+  expect desk.listed() == ["blank"]
+  expect desk.matcher.retained(termless) == 0 and desk.matcher.retained(placeless) == 0
+  for query in [termless, placeless, endless] { expect desk.matcher.unregister(query) }
+  expect desk.matcher.next_expiry() is none
 }

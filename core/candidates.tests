@@ -1,7 +1,6 @@
 import random
 import ./hits { ItemId }
-
-fn at(seconds: Int) -> Moment { Moment.from_seconds(seconds) }
+import /tests/times { at }
 
 // Does to one plain list what `Candidates.insert` does to its blocks. Returns the expiry times of
 // the hits that it discards.

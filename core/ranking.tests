@@ -1,6 +1,5 @@
 import ./hits { ItemId, rank_of }
-
-fn at(seconds: Int) -> Moment { Moment.from_seconds(seconds) }
+import /tests/times { at }
 
 fn hit_of(id: Int, score: Int, expires: Int) -> Hit<Int> {
   Hit { id: ItemId(id), score, expires: at(expires), item: Frozen.of(id) }
@@ -90,8 +89,8 @@ test "it retains exactly the hits that would place if no more came" (
         if ranking.offer(hit, is_final: true) is some(changes) { changes.replay(edit replayed) }
         alive.push(hit)
       }
-      :wait(seconds) => {
-        now += seconds
+      :wait(minutes) => {
+        now += minutes
         if ranking.expire(at(now)) is some(changes) { changes.replay(edit replayed) }
         alive.retain(hit => hit.expires > at(now))
       }

@@ -1,27 +1,33 @@
 // Helpers for writing a case in a few lines.
 import bestrecent { ItemId, Matcher, QueryId, Update, Weight }
+import ./times { at }
 
-pub fn at(minutes: Int) -> Moment { Moment.epoch() + 1m * minutes }
-
-// A matcher with one query, for "storm".
+// A matcher, and the query that a case is about. The items that it adds have one term, "storm".
 pub data Desk { matcher: Matcher<Text>, query: QueryId }
 
-pub fn Desk.new(places: Size) -> Desk {
+pub fn Desk.new(places: Size, terms: [(Str, Weight)] = [("storm", 1)]) -> Desk {
   var matcher = Matcher<Text>.new(at(0))
-  query = matcher.register([("storm", 1)], places)
+  query = matcher.register(terms, places)
   Desk { matcher, query }
 }
 
-pub fn Desk.add(edit self, name: Text, weight: Weight, expires: Int = 60) {
-  _ = @matcher.add(name, [("storm", weight)], at(expires))
+pub fn Desk.add(
+  edit self,
+  name: Text,
+  weight: Weight,
+  expires: Int = 60,
+) -> ignorable List<Update<Text>> {
+  @matcher.add(name, [("storm", weight)], at(expires))
 }
 
 pub fn Desk.add_provisional(edit self, name: Text, weight: Weight, expires: Int = 60) -> ItemId {
   @matcher.add_provisional(name, [("storm", weight)], at(expires)).0
 }
 
-pub fn Desk.listed(self) -> List<Text> {
-  (@matcher.top(@query) else panic("it's registered")).map(hit => hit.item.value)
+pub fn Desk.listed(self) -> List<Text> { @listed_for(@query) }
+
+pub fn Desk.listed_for(self, query: QueryId) -> List<Text> {
+  (@matcher.top(query) else panic("it's registered")).map(hit => hit.item.value)
 }
 
 pub fn Desk.retained(self) -> Size? { @matcher.retained(@query) }

@@ -4,6 +4,7 @@ import bestrecent {
   CannotSetPlaces, Changes, Hit, ItemId, Matcher, NotProvisional, QueryId, Update, Weight,
 }
 import random
+import ./times { at }
 
 type Word = tide | storm | ferry
 type Small = Int where 0 <= it <= 6
@@ -105,8 +106,6 @@ fn Model.settle(edit self, number: Int, status: Status) -> Bool {
   true
 }
 
-fn at(seconds: Int) -> Moment { Moment.from_seconds(seconds) }
-
 fn spelled(terms: [Term]) -> List<(Str, Weight)> {
   terms.map(term => (term.word.name, term.weight))
 }
@@ -175,8 +174,8 @@ fn take_step(edit matcher: Matcher<Int>, edit model: Model, step: Step) -> List<
 
       []
     }
-    :wait(seconds) => {
-      model.now += seconds
+    :wait(minutes) => {
+      model.now += minutes
       matcher.advance(at(model.now))
     }
   }

@@ -1,6 +1,7 @@
 // A list's number of places can be changed, unless a longer list might need a discarded item.
 import bestrecent { CannotSetPlaces, ItemId, PlacesRefusal, Weight }
-import ./desk { Desk, at, told }
+import ./desk { Desk, told }
+import ./times { at }
 
 fn Desk.set_places(edit self, places: Size) -> List<Text> {
   told(@matcher.set_places(@query, places))
@@ -19,7 +20,7 @@ test "with fewer places, the hits past the end exit and are discarded" {
   for (name, weight) in [("a", 1), ("b", 2), ("c", 3)] { desk.add(name, Weight(weight)) }
   expect desk.listed() == ["c", "b", "a"]
   expect desk.set_places(1) == ["#1 exits from 1, #0 exits from 2"] and desk.retained() == 1
-  expect desk.matcher.add("d", [("storm", 2)], at(60)).is_empty() and desk.retained() == 1
+  expect desk.add("d", 2).is_empty() and desk.retained() == 1
 }
 
 test "with more places, the next best enter, and later calls go by the new number" {
@@ -31,7 +32,7 @@ test "with more places, the next best enter, and later calls go by the new numbe
   expect desk.set_places(5) == ["c enters at 2"]
   expect desk.set_places(5).is_empty()
   expect desk.set_places(3).is_empty()
-  expect told(desk.matcher.add("d", [("storm", 4)], at(60)))
+  expect told(desk.add("d", 4))
     == ["#2 exits from 2, #0 moves from 0 to 1, #1 moves from 1 to 2, d enters at 0"]
   expect desk.retained() == 4
 }
@@ -58,7 +59,7 @@ test "a list can have no places, which leaves other queries and the next id alon
 
   desk.query = second
   expect desk.listed() == ["b", "a"] and desk.retained() == 2
-  [update] = desk.matcher.add("c", [("storm", 3)], at(60)) else panic("there's one update")
+  [update] = desk.add("c", 3) else panic("there's one update")
   expect update.query == second and update.changes.entries[0].hit.id == ItemId(2)
 }
 
@@ -66,9 +67,8 @@ test "a query keeps its turn, and can't be changed once it's unregistered" {
   var desk = Desk(places: 1)
   second = desk.matcher.register([("storm", 1)], 1)
   expect desk.set_places(2).is_empty()
-  expect desk.matcher.add("a", [("storm", 2)], at(60)).map(update => update.query)
-    == [desk.query, second]
-  updates = desk.matcher.add("b", [("storm", 1)], at(60))
+  expect desk.add("a", 2).map(update => update.query) == [desk.query, second]
+  updates = desk.add("b", 1)
   expect told(updates) == ["b enters at 1"] and updates[0].query == desk.query
 
   expect desk.matcher.unregister(desk.query)

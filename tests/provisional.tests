@@ -1,6 +1,7 @@
 // An item that's added as provisional can be withdrawn or corrected until it's confirmed.
 import bestrecent { Hit, ItemId, Matcher, NotProvisional, QueryId, Update, Weight }
-import ./desk { Desk, at, told }
+import ./desk { Desk, told }
+import ./times { at }
 
 fn Desk.correct(
   edit self,

@@ -1,71 +1,60 @@
 // Between equal scores the later expiry wins, and between equal expiries too, the later arrival.
 import bestrecent { Changes, Entry, Exit, Hit, ItemId, Matcher, QueryId, Update, Weight }
 import random
+import ./desk { Desk }
+import ./times { at }
 
-fn at(minutes: Int) -> Moment { Moment.epoch() + 1m * minutes }
-
-fn listed(matcher: Matcher<Text>, query: QueryId) -> List<Text> {
-  (matcher.top(query) else panic("it's registered")).map(hit => hit.item.value)
+// The one update of a call that brings in or drops these hits, and moves none.
+fn Desk.update(self, exits: List<Exit> = [], entries: List<Entry<Text>> = []) -> Update<Text> {
+  Update { query: @query, changes: Changes { exits, moves: [], entries } }
 }
 
 // The entry of an item that scores 1.
-fn entry(id: Int, name: Text, expires: Moment, to: Size) -> Entry<Text> {
-  Entry { hit: Hit { id: ItemId(id), score: 1, expires, item: Frozen.of(name) }, to }
-}
-
-fn update(query: QueryId, exits: List<Exit>, entries: List<Entry<Text>>) -> Update<Text> {
-  Update { query, changes: Changes { exits, moves: [], entries } }
+fn entry(id: Int, name: Text, expires: Int, to: Size) -> Entry<Text> {
+  Entry { hit: Hit { id: ItemId(id), score: 1, expires: at(expires), item: Frozen.of(name) }, to }
 }
 
 test "a tied item that expires sooner enters below the others, or not at all" {
-  var matcher = Matcher<Text>.new(at(0))
-  query = matcher.register([("storm", 1)], 2)
-  expect matcher.add("c", [("storm", 1)], at(30)) == [update(query, [], [entry(0, "c", at(30), 0)])]
-  expect matcher.add("b", [("storm", 1)], at(20)) == [update(query, [], [entry(1, "b", at(20), 1)])]
-  expect matcher.add("a", [("storm", 1)], at(10)).is_empty()
-  expect listed(matcher, query) == ["c", "b"]
-  expect matcher.retained(query) == 2 and matcher.next_expiry() == at(20)
-  expect matcher.advance(at(20)) == [update(query, [Exit { id: ItemId(1), from: 1 }], [])]
+  var desk = Desk(places: 2)
+  expect desk.add("c", 1, expires: 30) == [desk.update(entries: [entry(0, "c", 30, to: 0)])]
+  expect desk.add("b", 1, expires: 20) == [desk.update(entries: [entry(1, "b", 20, to: 1)])]
+  expect desk.add("a", 1, expires: 10).is_empty()
+  expect desk.listed() == ["c", "b"]
+  expect desk.retained() == 2 and desk.matcher.next_expiry() == at(20)
+  expect desk.matcher.advance(at(20)) == [desk.update(exits: [Exit { id: ItemId(1), from: 1 }])]
 }
 
 test "a tied item that expires later enters above the others" {
-  var matcher = Matcher<Text>.new(at(0))
-  query = matcher.register([("storm", 1)], 2)
-  for (name, minutes) in [("a", 10), ("b", 20), ("c", 30)] {
-    _ = matcher.add(name, [("storm", 1)], at(minutes))
-  }
-
-  expect listed(matcher, query) == ["c", "b"]
-  expect matcher.retained(query) == 2 and matcher.next_expiry() == at(20)
+  var desk = Desk(places: 2)
+  for (name, expires) in [("a", 10), ("b", 20), ("c", 30)] { desk.add(name, 1, expires) }
+  expect desk.listed() == ["c", "b"]
+  expect desk.retained() == 2 and desk.matcher.next_expiry() == at(20)
 }
 
 test "the later arrival wins a tie of both score and expiry" {
-  var matcher = Matcher<Text>.new(at(0))
-  query = matcher.register([("storm", 1)], 2)
-  for name in ["p", "q", "r"] { _ = matcher.add(name, [("storm", 1)], at(10)) }
-  expect listed(matcher, query) == ["r", "q"] and matcher.retained(query) == 2
+  var desk = Desk(places: 2)
+  for name in ["p", "q", "r"] { desk.add(name, 1, expires: 10) }
+  expect desk.listed() == ["r", "q"] and desk.retained() == 2
 }
 
 test "of two tied items below the list, only the one that lasts longer waits" {
-  var matcher = Matcher<Text>.new(at(0))
-  query = matcher.register([("storm", 1)], 1)
-  _ = matcher.add("long", [("storm", 1)], at(60))
-  _ = matcher.add("high", [("storm", 2)], at(10))
-  _ = matcher.add("short", [("storm", 1)], at(30))
-  expect listed(matcher, query) == ["high"] and matcher.retained(query) == 2
-  expect matcher.advance(at(10))
-    == [update(query, [Exit { id: ItemId(1), from: 0 }], [entry(0, "long", at(60), 0)])]
-  expect matcher.next_expiry() == at(60)
+  var desk = Desk(places: 1)
+  desk.add("long", 1)
+  desk.add("high", 2, expires: 10)
+  desk.add("short", 1, expires: 30)
+  expect desk.listed() == ["high"] and desk.retained() == 2
+  expect desk.matcher.advance(at(10))
+    == [desk.update([Exit { id: ItemId(1), from: 0 }], [entry(0, "long", 60, to: 0)])]
+  expect desk.matcher.next_expiry() == at(60)
 }
 
 test "a reload of 25,000 tied stories, newest first, shows and retains the five newest" {
-  var matcher = Matcher<Text>.new(at(0))
-  query = matcher.register([("storm", 1)], 5)
+  var desk = Desk(places: 5)
   for n in 0..25_000 {
-    expect matcher.add("{n}", [("storm", 1)], at(25_000 - n)).size == Int(n < 5)
+    expect desk.add("{n}", 1, expires: 25_000 - n).size == Int(n < 5)
   }
 
-  expect listed(matcher, query) == ["0", "1", "2", "3", "4"] and matcher.retained(query) == 5
+  expect desk.listed() == ["0", "1", "2", "3", "4"] and desk.retained() == 5
 }
 
 // With so few values, most loads have ties of score, and ties of expiry.
