@@ -1,4 +1,4 @@
-import ./tests/desk { Desk }
+import ./tests/desk { Desk, told }
 import ./tests/times { at }
 
 test "an arrival reports who entered, moved and left" {
@@ -80,4 +80,35 @@ test "a query may have no terms, an empty term, no places or the most places" {
   expect desk.matcher.retained(termless) == 0 and desk.matcher.retained(placeless) == 0
   for query in [termless, placeless, endless] { expect desk.matcher.unregister(query) }
   expect desk.matcher.next_expiry() is none
+}
+
+test "an advance reports lists in order of registration, and not of expiry" {
+  var desk = Desk(places: 1)
+  flood = desk.matcher.register([("flood", 1)], 1)
+  desk.add("a", 1, expires: 30)
+  _ = desk.matcher.add("b", [("flood", 1)], at(10))
+  expect desk.matcher.next_expiry() == at(10)
+
+  updates = desk.matcher.advance(at(30))
+  expect updates.map(update => update.query) == [desk.query, flood]
+  expect told(updates) == ["#0 exits from 0", "#1 exits from 0"]
+  expect desk.matcher.next_expiry() is none
+}
+
+test "repeated and negative weights add up, and a score of zero or less still places" {
+  var desk = Desk(places: 2, terms: [("storm", -2), ("storm", -1), ("rain", 1)])
+  (p, _) = desk.matcher.add_provisional("p", [("storm", -4), ("rain", 2), ("storm", 1)], at(60))
+  _ = desk.matcher.add("a", [("storm", 1), ("rain", 3)], at(60))
+  desk.add("b", 2)
+  expect desk.listed() == ["p", "a"] and desk.scores() == [11, 0] and desk.retained() == 3
+  expect told(desk.matcher.withdraw(p)) == ["#0 exits from 0, #1 moves from 1 to 0, b enters at 1"]
+  expect desk.scores() == [0, -6]
+}
+
+test "terms are compared byte for byte" {
+  var desk = Desk(places: 5, terms: [("caf\u{e9}", 1)])
+  expect desk.matcher.add("capital", [("Caf\u{e9}", 1)], at(60)).is_empty()
+  expect desk.matcher.add("combining", [("cafe\u{301}", 1)], at(60)).is_empty()
+  updates = desk.matcher.add("same", [("caf\u{e9}", 1)], at(60))
+  expect told(updates) == ["same enters at 0"] and updates[0].changes.entries[0].hit.id == ItemId(2)
 }

@@ -1,5 +1,5 @@
 // Helpers for writing a case in a few lines.
-import bestrecent { ItemId, Matcher, QueryId, Update, Weight }
+import bestrecent { ItemId, Matcher, QueryId, Score, Update, Weight }
 import ./times { at }
 
 // A matcher, and the query that a case is about. The items that it adds have one term, "storm".
@@ -24,10 +24,31 @@ pub fn Desk.add_provisional(edit self, name: Text, weight: Weight, expires: Int 
   @matcher.add_provisional(name, [("storm", weight)], at(expires)).0
 }
 
+// Returns the new id, and the updates in words.
+pub fn Desk.correct(
+  edit self,
+  id: ItemId,
+  name: Text,
+  weight: Weight,
+  expires: Int = 60,
+) -> (ItemId, List<Text>) {
+  (new_id, updates) = @matcher.correct(id, name, [("storm", weight)], at(expires))
+  (new_id, told(updates))
+}
+
+// Returns the updates in words.
+pub fn Desk.set_places(edit self, places: Size) -> List<Text> {
+  told(@matcher.set_places(@query, places))
+}
+
 pub fn Desk.listed(self) -> List<Text> { @listed_for(@query) }
 
 pub fn Desk.listed_for(self, query: QueryId) -> List<Text> {
   (@matcher.top(query) else panic("it's registered")).map(hit => hit.item.value)
+}
+
+pub fn Desk.scores(self) -> List<Score> {
+  (@matcher.top(@query) else panic("it's registered")).map(hit => hit.score)
 }
 
 pub fn Desk.retained(self) -> Size? { @matcher.retained(@query) }

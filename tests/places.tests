@@ -3,10 +3,6 @@ import bestrecent { CannotSetPlaces, ItemId, PlacesRefusal, Weight }
 import ./desk { Desk, told }
 import ./times { at }
 
-fn Desk.set_places(edit self, places: Size) -> List<Text> {
-  told(@matcher.set_places(@query, places))
-}
-
 fn Desk.expect_refused(edit self, places: Size, reason: PlacesRefusal) {
   before = (@matcher.top(@query), @retained(), @matcher.next_expiry())
   var refusals = List<CannotSetPlaces>()
@@ -119,6 +115,36 @@ test "a list can't grow even if the item that it discarded has been withdrawn" {
 
   expect desk.matcher.advance(at(60)).is_empty()
   expect desk.set_places(2).is_empty()
+}
+
+test "a later discard puts off the time at which a list can grow" {
+  var desk = Desk(places: 1)
+  desk.add("a", 5, expires: 90)
+  desk.add("b", 1, expires: 10)
+  desk.expect_refused(2, :discarded_until(at(10)))
+
+  _ = desk.matcher.advance(at(5))
+  desk.add("c", 2, expires: 40)
+  _ = desk.matcher.advance(at(10))
+  desk.expect_refused(2, :discarded_until(at(40)))
+
+  _ = desk.matcher.advance(at(40))
+  expect desk.set_places(2).is_empty()
+  expect told(desk.add("d", 1, expires: 50)) == ["d enters at 1"]
+}
+
+test "a confirmation can stop one query from growing, and not another with the same terms" {
+  var desk = Desk(places: 1)
+  second = desk.matcher.register([("storm", 1)], 2)
+  desk.add("a", 1, expires: 30)
+  p = desk.add_provisional("p", 5)
+  expect desk.retained() == 2 and desk.matcher.retained(second) == 2
+
+  desk.matcher.confirm(p)
+  expect desk.listed() == ["p"] and desk.listed_for(second) == ["p", "a"]
+  expect desk.retained() == 1 and desk.matcher.retained(second) == 2
+  desk.expect_refused(2, :discarded_until(at(30)))
+  expect desk.matcher.set_places(second, 3).is_empty()
 }
 
 type Cause = better_arrival | confirmation | fewer_places | no_places

@@ -3,17 +3,6 @@ import bestrecent { Hit, ItemId, Matcher, NotProvisional, QueryId, Update, Weigh
 import ./desk { Desk, told }
 import ./times { at }
 
-fn Desk.correct(
-  edit self,
-  id: ItemId,
-  name: Text,
-  weight: Weight,
-  expires: Int = 60,
-) -> (ItemId, List<Text>) {
-  (new_id, updates) = @matcher.correct(id, name, [("storm", weight)], at(expires))
-  (new_id, told(updates))
-}
-
 fn Desk.expect_refused(edit self, id: ItemId) {
   before = (@listed(), @retained(), @matcher.next_expiry())
   var refusals = List<NotProvisional>()
@@ -101,6 +90,33 @@ test "a correction reports only the net change" {
   expect desk.retained() == 2
 }
 
+test "a correction that changes nothing is still a new arrival, and wins a tie" {
+  var desk = Desk(places: 2)
+  p = desk.add_provisional("p", 5)
+  desk.add("a", 5)
+  expect desk.listed() == ["a", "p"]
+
+  (id, updates) = desk.correct(p, "p", 5)
+  expect id == ItemId(2) and updates == ["#0 exits from 1, #1 moves from 0 to 1, p enters at 0"]
+  desk.expect_refused(ItemId(0))
+}
+
+test "an item can be corrected after the only query that had it is unregistered" {
+  var desk = Desk(places: 1)
+  flood = desk.matcher.register([("flood", 1)], 1)
+  p = desk.add_provisional("p", 5)
+  desk.add("a", 3, expires: 10)
+  _ = desk.matcher.add("b", [("flood", 1)], at(90))
+  expect desk.matcher.next_expiry() == at(60)
+  expect desk.matcher.unregister(desk.query) and desk.matcher.next_expiry() == at(90)
+  expect desk.matcher.advance(at(30)).is_empty()
+
+  (p2, updates) = desk.matcher.correct(p, "p2", [("storm", 5), ("flood", 2)], at(70))
+  expect p2 == ItemId(3) and updates.map(update => update.query) == [flood]
+  expect told(updates) == ["#2 exits from 0, p2 enters at 0"]
+  expect desk.matcher.next_expiry() == at(70) and desk.matcher.retained(flood) == 2
+}
+
 test "a correction is offered to the queries that are registered now" {
   var matcher = Matcher<Text>.new(at(0))
   storm = matcher.register([("storm", 1)], 1)
@@ -139,8 +155,7 @@ test "50,000 provisional items all wait, until enough of the best are confirmed"
   expect desk.retained() == 50_000
 
   for id in reverse ids[25_000..] { expect desk.matcher.withdraw(id).size == 1 }
-  scores = (desk.matcher.top(desk.query) else []).map(hit => hit.score)
-  expect scores == [25_000, 24_999, 24_998, 24_997, 24_996] and desk.retained() == 25_000
+  expect desk.scores() == [25_000, 24_999, 24_998, 24_997, 24_996] and desk.retained() == 25_000
 
   for id in ids[24_996..25_000] { desk.matcher.confirm(id) }
   expect desk.retained() == 25_000

@@ -1,6 +1,8 @@
 // `replay` refuses changes that don't fit the list, and leaves the list as it was.
 import bestrecent { Changes, ChangesDoNotFit, Entry, Exit, Hit, ItemId, Matcher, Move }
 import random
+import ./desk { Desk }
+import ./times { at }
 
 // Returns the changes from adding x, y and z, which score 1, 2 and 3, to a list of two places.
 fn three_updates() -> (Changes<Text>, Changes<Text>, Changes<Text>) {
@@ -73,6 +75,24 @@ test "if a list has the same hit twice, one copy can't stand in for the other" {
   nothing = Changes<Text> { exits: [], moves: [], entries: [] }
   expect_refusal(Changes { ..nothing, exits: [Exit { id: x.id, from: 0 }] }, [x, x])
   expect_refusal(Changes { ..nothing, moves: [Move { id: x.id, from: 0, to: 1 }] }, [x, x])
+}
+
+test "a skipped update can go unnoticed, and fetching the list mends the copy" {
+  var desk = Desk(places: 2), list = List<Hit<Text>>()
+  (p, added_p) = desk.matcher.add_provisional("p", [("storm", 9)], at(60))
+  (q, added_q) = desk.matcher.add_provisional("q", [("storm", 1)], at(60))
+  for update in added_p + added_q { update.changes.replay(edit list) }
+
+  (q2, _) = desk.correct(q, "q2", 2)
+  (_, corrected_p) = desk.matcher.correct(p, "p2", [("storm", 8)], at(60))
+  corrected_p[0].changes.replay(edit list)
+  expect names(list) == ["p2", "q"] and desk.listed() == ["p2", "q2"]
+  expect_refusal(desk.matcher.withdraw(q2)[0].changes, list)
+
+  list = desk.matcher.top(desk.query) else panic("it's registered")
+  expect names(list) == ["p2"]
+  desk.add("a", 3)[0].changes.replay(edit list)
+  expect names(list) == ["p2", "a"] and desk.matcher.top(desk.query) == list
 }
 
 // A model that follows the rule for a fit word for word. Returns none if the changes don't fit.
@@ -160,12 +180,12 @@ fn random_changes(edit rng: random.Rng, list: [Hit<Text>]) -> Changes<Text> {
 // Sometimes drops, repeats, swaps or alters one of the changes.
 fn damage<C: Owned + Copy>(edit rng: random.Rng, edit changes: List<C>, altered: fn(C, Size) -> C) {
   if changes.is_empty() { return }
-  at = rng.below(changes.size)
+  index = rng.below(changes.size)
   match rng.below(16) {
-    0 => _ = changes.remove(at)
-    1 => changes.insert(at, changes[at])
-    2 => changes.swap(at, rng.below(changes.size))
-    3 | 4 => changes[at] = altered(changes[at], rng.below(7))
+    0 => _ = changes.remove(index)
+    1 => changes.insert(index, changes[index])
+    2 => changes.swap(index, rng.below(changes.size))
+    3 | 4 => changes[index] = altered(changes[index], rng.below(7))
     else => {}
   }
 }
