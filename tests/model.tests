@@ -231,55 +231,83 @@ fn random_terms(edit rng: random.Rng) -> List<Term> {
   })
 }
 
+type Kind =
+  | register
+  | unregister
+  | set_places
+  | add
+  | add_provisional
+  | withdraw
+  | correct
+  | confirm
+  | wait
+
+// How often a long run takes each kind of step, and the numbers that its steps stay below.
+data Mix {
+  shares: List<(Kind, Size)>,
+  places_below: Size = 4,
+  wait_below: Size = 3,
+  age_below: Size = 13,
+}
+
+fn Mix.random_step(self, edit rng: random.Rng) -> Step {
+  kinds = @shares.flat_map(((kind, share)) => List.filled(share, kind))
+  match kinds[rng.below(kinds.size)] {
+    :register => :register(random_terms(edit rng), rng.below(@places_below))
+    :unregister => :unregister(rng.below(7))
+    :set_places => :set_places(rng.below(4), rng.below(6))
+    :add => :add(random_terms(edit rng), rng.below(7))
+    :add_provisional => :add_provisional(random_terms(edit rng), rng.below(7))
+    :withdraw => :withdraw(rng.below(@age_below))
+    :correct => :correct(rng.below(@age_below), random_terms(edit rng), rng.below(7))
+    :confirm => :confirm(rng.below(@age_below))
+    :wait => :wait(rng.below(@wait_below))
+  }
+}
+
+fn compare_long_run(seed: Int, mix: Mix) {
+  var rng = random.new(seed)
+  compare_with_model(List.filled_by(250, _ => mix.random_step(edit rng)))
+}
+
 // Generated steps are few and their weights seldom tie, so their lists are seldom crowded.
 test "it agrees with the model on long runs with full lists and many ties" {
-  var rng = random.new(each(0..12)), steps = List<Step>()
-  for _ in 0..250 {
-    steps.push(match rng.below(40) {
-      0..=2 => :register(random_terms(edit rng), rng.below(7))
-      3 => :unregister(rng.below(7))
-      4..=7 => :wait(rng.below(3))
-      else => :add(random_terms(edit rng), rng.below(7))
-    })
-  }
-
-  compare_with_model(steps)
+  compare_long_run(each(0..12), Mix {
+    shares: [(:register, 3), (:unregister, 1), (:wait, 4), (:add, 32)],
+    places_below: 7,
+  })
 }
 
 test "it agrees with the model on long runs with provisional items" {
-  var rng = random.new(each(0..16)), steps = List<Step>()
-  for _ in 0..250 {
-    steps.push(match rng.below(40) {
-      0..=2 => :register(random_terms(edit rng), rng.below(4))
-      3 => :unregister(rng.below(7))
-      4..=6 => :wait(rng.below(3))
-      7..=12 => :add(random_terms(edit rng), rng.below(7))
-      13..=17 => :correct(rng.below(13), random_terms(edit rng), rng.below(7))
-      18..=21 => :withdraw(rng.below(13))
-      22..=24 => :confirm(rng.below(13))
-      else => :add_provisional(random_terms(edit rng), rng.below(7))
-    })
-  }
-
-  compare_with_model(steps)
+  compare_long_run(each(0..16), Mix {
+    shares: [
+      (:register, 3),
+      (:unregister, 1),
+      (:wait, 3),
+      (:add, 6),
+      (:correct, 5),
+      (:withdraw, 4),
+      (:confirm, 3),
+      (:add_provisional, 15),
+    ],
+  })
 }
 
 // The clock moves quickly, or a list would seldom be allowed to grow.
 test "it agrees with the model on long runs in which lists grow and shrink" {
-  var rng = random.new(each(0..16)), steps = List<Step>()
-  for _ in 0..250 {
-    steps.push(match rng.below(40) {
-      0..=1 => :register(random_terms(edit rng), rng.below(4))
-      2 => :unregister(rng.below(7))
-      3..=7 => :wait(rng.below(5))
-      8..=17 => :set_places(rng.below(4), rng.below(6))
-      18..=22 => :add_provisional(random_terms(edit rng), rng.below(7))
-      23..=24 => :correct(rng.below(5), random_terms(edit rng), rng.below(7))
-      25..=26 => :withdraw(rng.below(5))
-      27..=28 => :confirm(rng.below(5))
-      else => :add(random_terms(edit rng), rng.below(7))
-    })
-  }
-
-  compare_with_model(steps)
+  compare_long_run(each(0..16), Mix {
+    shares: [
+      (:register, 2),
+      (:unregister, 1),
+      (:wait, 5),
+      (:set_places, 10),
+      (:add_provisional, 5),
+      (:correct, 2),
+      (:withdraw, 2),
+      (:confirm, 2),
+      (:add, 11),
+    ],
+    wait_below: 5,
+    age_below: 5,
+  })
 }
