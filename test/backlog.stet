@@ -2,6 +2,7 @@
 // scores, their expiry times and the order that they come in.
 import bestrecent { Matcher, Weight }
 import random
+import ./timing { best_of }
 
 const few = 2_000
 const many = 64_000
@@ -50,11 +51,8 @@ fn time_once(load: Load, items: Size) -> Duration {
   Clock.monotonic() - start
 }
 
-// Returns the best of a few rounds, so that a busy machine doesn't fail the test.
 fn time_per_thousand(load: Load, items: Size) -> Duration {
-  var best = 24h
-  for _ in 0..3 { best = min(best, time_once(load, items)) }
-  best * 1000 / items
+  best_of(3, () => time_once(load, items)) * 1000 / items
 }
 
 fn main() -> u8 {

@@ -1,6 +1,7 @@
 // Checks that no call visits the queries that it has nothing to do with. Such a visit changes no
 // answer, so it only shows in the time that the call takes.
 import bestrecent { Matcher }
+import ./timing { best_of }
 
 const crowd_size = 100_000
 
@@ -25,8 +26,8 @@ fn make_calls(edit matcher: Matcher<Int>) {
   expires = matcher.now + 1s
   query = matcher.register([("tide", 1)], places: 1)
   (mistaken, _) = matcher.add_provisional(0, [("tide", 1)], expires)
-  (retracted, _) = matcher.correct(mistaken, 0, [("tide", 1)], expires)
-  exits = matcher.withdraw(retracted)
+  (corrected, _) = matcher.correct(mistaken, 0, [("tide", 1)], expires)
+  exits = matcher.withdraw(corrected)
   (confirmed, _) = matcher.add_provisional(0, [("tide", 1)], expires)
   matcher.confirm(confirmed)
   is_right = exits.size == 1
@@ -42,16 +43,13 @@ fn make_calls(edit matcher: Matcher<Int>) {
   if not is_right { panic("a call gave the wrong answer") }
 }
 
-// Returns the best of many short rounds, so that a busy machine doesn't fail the test.
 fn time_calls(bystanders: Size) -> Duration {
-  var matcher = with_bystanders(bystanders), best = 24h
-  for _ in 0..100 {
+  var matcher = with_bystanders(bystanders)
+  best_of(100, () => {
     start = Clock.monotonic()
     for _ in 0..100 { make_calls(edit matcher) }
-    best = min(best, Clock.monotonic() - start)
-  }
-
-  best
+    Clock.monotonic() - start
+  })
 }
 
 fn main() -> u8 {

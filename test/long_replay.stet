@@ -1,5 +1,6 @@
 // Checks that `replay` stays quick when every hit of a long list exits, moves or enters.
 import bestrecent { Changes, Entry, Exit, Hit, ItemId, Move }
+import ./timing { best_of }
 
 const few = 1_000
 const many = 40_000
@@ -12,8 +13,7 @@ fn hit_of(id: Int) -> Hit<Int> {
   Hit { id: ItemId(id), score: -id, expires: Moment.epoch(), item: Frozen.of(id) }
 }
 
-// The first `leaving` hits exit, the others move up, and new ones fill the list. Returns the best
-// of a few rounds, so that a busy machine doesn't fail the test.
+// The first `leaving` hits exit, the others move up, and new ones fill the list.
 fn time_replay(size: Size, leaving: Size) -> Duration {
   staying = size - leaving
   changes = Changes<Int> {
@@ -22,16 +22,14 @@ fn time_replay(size: Size, leaving: Size) -> Duration {
     entries: List.filled_by(leaving, n => Entry { hit: hit_of(size + n), to: staying + n }),
   }
 
-  var best = 24h
-  for _ in 0..20 {
+  best_of(20, () => {
     var list = List.filled_by(size, n => hit_of(n))
     start = Clock.monotonic()
     changes.replay(edit list)
-    best = min(best, Clock.monotonic() - start)
+    time = Clock.monotonic() - start
     if list != List.filled_by(size, n => hit_of(leaving + n)) { panic("the list is wrong") }
-  }
-
-  best
+    time
+  })
 }
 
 fn main() -> u8 {

@@ -1,5 +1,6 @@
 // Checks that changing a list's places takes time only in proportion to what its query retains.
 import bestrecent { Matcher, Weight }
+import ./timing { best_of }
 
 const few = 2_000
 const many = 64_000
@@ -25,12 +26,7 @@ fn time_once(items: Size) -> Duration {
   Clock.monotonic() - start
 }
 
-// Returns the best of a few rounds, so that a busy machine doesn't fail the test.
-fn time_per_thousand(items: Size) -> Duration {
-  var best = 24h
-  for _ in 0..10 { best = min(best, time_once(items)) }
-  best * 1000 / items
-}
+fn time_per_thousand(items: Size) -> Duration { best_of(10, () => time_once(items)) * 1000 / items }
 
 fn main() -> u8 {
   short = time_per_thousand(few)

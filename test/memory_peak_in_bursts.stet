@@ -1,4 +1,5 @@
-// Checks that memory stays level when each query in turn gets a burst of items, which then go.
+// Checks that the peak of memory stays under a fixed limit when each query in turn gets a burst of
+// items, which then go.
 import bestrecent { ItemId, Matcher, QueryId, Weight }
 import random
 import tasks

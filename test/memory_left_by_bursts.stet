@@ -1,6 +1,6 @@
-// Checks that a query keeps memory only for the items that it still retains, however many passed
-// through it, and however they went. Once a few queries have had a burst, the matcher has held as
-// much as it ever will, so the other queries' bursts may add only what stays.
+// Measures the memory that bursts leave behind. A query should keep it only for the items that it
+// still retains, however the others went. Once a few queries have had a burst, the matcher has held
+// as much as it ever will, so the other queries' bursts may add only what stays.
 import bestrecent { ItemId, Matcher, QueryId, Weight }
 import random
 import runtime

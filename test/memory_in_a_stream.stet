@@ -1,5 +1,5 @@
-// Checks that memory doesn't grow with the number of items that have gone, even if no list changes
-// and nothing is confirmed.
+// Checks that a steady stream of items through one query needs no more memory as it goes on, even
+// if no list changes and nothing is confirmed.
 import bestrecent { Matcher, Weight }
 import tasks
 
