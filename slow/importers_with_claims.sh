@@ -1,36 +1,36 @@
 #!/bin/sh
-# Checks that an importer can rely on the package's rules, as README.md suggests. A claim of its own
-# makes it prove the package's again for its type of item, without the help of proofs/found/.
+# Checks that an importer with a claim of its own can be proved. Any claim makes it prove the
+# package's again for its type of item, without the help of proofs/found/.
 #
-# Run it from the project's top. It takes about a minute for each type.
+# Run it from the project's top, after any change to core/. It takes up to a minute for each project.
 set -eu
 
-package=$(pwd)
-work=$(mktemp -d)
-trap 'rm -rf "$work"' EXIT
+. test/importer_helpers.sh
 
-# Takes a name for the project, how to declare Item, and an item.
+# Takes a name for the project, and reads its main program.
 expect_proved() (
-  echo "$1"
-  export STET_CACHE="$work/$1.cache"
-  stet new "$work/$1" tool empty >/dev/null
-  cd "$work/$1"
-  stet add "$package" local/bestrecent >/dev/null
-  cat >src/main.stet <<END
+  enter_new_importer "$1" "$1"
+  stet prove
+)
+
+expect_every_call_proved() {
+  expect_proved "$1" <<END
 import local/bestrecent { Hit, Matcher }
 
 $2
 
-fn query_is_forgotten(take matcher: Matcher<Item>, item: Item, expires: Moment) -> Bool {
+fn item(n: Int) -> Item { $3 }
+
+fn query_is_forgotten(take matcher: Matcher<Item>, story: Item, expires: Moment) -> Bool {
   claim result
 
   terms = [("storm", i32(1))]
   query = matcher.register(terms, places: 5)
   var list = List<Hit<Item>>()
-  for update in matcher.add(item, terms, expires) { update.changes.replay(edit list) catch _ {} }
+  for update in matcher.add(story, terms, expires) { update.changes.replay(edit list) catch _ {} }
 
-  (id, _) = matcher.add_provisional(item, terms, expires)
-  _ = matcher.correct(id, item, terms, expires) catch _ {}
+  (id, _) = matcher.add_provisional(story, terms, expires)
+  _ = matcher.correct(id, story, terms, expires) catch _ {}
   _ = matcher.withdraw(id) catch _ {}
   matcher.confirm(id) catch _ {}
   _ = matcher.set_places(query, 1) catch _ { return false }
@@ -43,19 +43,26 @@ fn query_is_forgotten(take matcher: Matcher<Item>, item: Item, expires: Moment) 
 
 fn main() {
   start = Clock.now()
-  Console.print("{query_is_forgotten(Matcher<Item>.new(start), $3, start + 1h)}")
+  Console.print("{query_is_forgotten(Matcher<Item>.new(start), item(1), start + 1h)}")
 }
 END
-  stet prove
-)
+}
 
-expect_proved text 'type Item = Text' '"story"'
-expect_proved integer 'type Item = Int' 1
+for_each_item_type expect_every_call_proved
 
-expect_proved texts 'data Item { id: Int, title: Text, url: Text }' \
-  'Item { id: 1, title: "story", url: "/1" }'
+# This claim has nothing to do with the package.
+expect_proved unrelated <<END
+import local/bestrecent { Matcher }
 
-expect_proved float 'data Item { title: Text, rating: F64 }' 'Item { title: "story", rating: 1.5 }'
+fn larger(a: Int, b: Int) -> Int {
+  claim result >= a and result >= b
 
-expect_proved collections 'data Item { tags: Set<Text>, votes: Map<Text, Int> }' \
-  'Item { tags: Set(), votes: Map() }'
+  if a > b { a } else { b }
+}
+
+fn main() {
+  var matcher = Matcher<Int>.new(Moment.epoch())
+  _ = matcher.register([("storm", 1)], places: 1)
+  Console.print("{matcher.add(larger(1, 2), [("storm", 1)], matcher.now + 1h).size}")
+}
+END

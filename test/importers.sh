@@ -5,20 +5,13 @@
 # The programs share a cache that starts empty. With --apart, each gets an empty one of its own.
 set -eu
 
-package=$(pwd)
+. test/importer_helpers.sh
 apart=${1:-}
-work=$(mktemp -d)
-trap 'rm -rf "$work"' EXIT
 
 # Takes a name for the project and what it should print, and reads its main program.
 expect_released() (
-  echo "$1"
-  export STET_CACHE="$work/cache"
-  if [ "$apart" = --apart ]; then rm -rf "$STET_CACHE"; fi
-  stet new "$work/$1" tool empty </dev/null >/dev/null
-  cd "$work/$1"
-  cat >src/main.stet
-  stet add "$package" local/bestrecent >/dev/null
+  if [ "$apart" = --apart ]; then cache=$1; else cache=shared; fi
+  enter_new_importer "$1" "$cache"
   stet prove
 
   # A proof that passes for these types of item could still fail for another, so none may be needed.
@@ -38,14 +31,17 @@ example() {
     inside && seen == wanted' README.md
 }
 
-# Prints a program that makes every call, given how to declare Item and how to make one from n.
-every_call() {
-  cat <<END
+expect_every_call_released() {
+  answer="7 updates, 1 retained
+true true
+true"
+
+  expect_released "$1" "$answer" <<END
 import local/bestrecent { Hit, Matcher }
 
-$1
+$2
 
-fn item(n: Int) -> Item { $2 }
+fn item(n: Int) -> Item { $3 }
 
 fn main() {
   start = Moment.epoch()
@@ -78,18 +74,4 @@ too late: no unexpired provisional item has the id 1"
 
 example 3 | expect_released third "Rain all week enters at 1"
 
-answer="7 updates, 1 retained
-true true
-true"
-
-every_call 'type Item = Int' 'n' | expect_released integer "$answer"
-
-every_call 'data Item { id: Int, title: Text, url: Text }' \
-  'Item { id: n, title: "story {n}", url: "/{n}" }' | expect_released texts "$answer"
-
-every_call 'data Item { title: Text, rating: F64 }' \
-  'Item { title: "story {n}", rating: F64(n) }' | expect_released float "$answer"
-
-every_call 'data Item { tags: Set<Text>, votes: Map<Text, Int> }' \
-  'Item { tags: Set.of(["tag {n}"]), votes: Map.of_pairs([("up", n)]) }' |
-  expect_released collections "$answer"
+for_each_item_type expect_every_call_released
