@@ -9,33 +9,16 @@ pub data Candidate<T: Owned> { hit: Hit<T>, is_final: Bool, times_overtaken: Siz
 // The first whole millisecond that a Moment can hold.
 const start_of_time = Moment.from_ms(-(1 << 59) / 1000)
 
-pub type Block<T: Owned> {
-  pub readonly candidates: List<Candidate<T>>,
-  pub readonly earliest: Moment,
+// When some candidates expire. It means nothing if there are none.
+pub data ExpiryRange {
+  earliest: Moment,
 
   // It's the start of time if none is final, since an optional is slower to work out.
   latest_final: Moment,
-
-  // The most candidates that it has held since it last gave back its spare room.
-  most_held: Size,
 }
-  claim every candidate in @candidates { @earliest <= candidate.hit.expires }
-  claim @candidates.is_empty()
-    or any candidate in @candidates { @earliest == candidate.hit.expires }
-  claim every candidate in @candidates {
-    if candidate.is_final { candidate.hit.expires <= @latest_final }
-  }
 
-// The range of an empty block means nothing.
-//
-// A List keeps its room when items leave it, so say how many this one has held. It's shrunk only
-// once most of those have gone, so that a block whose size wavers isn't copied each time.
-pub fn Block.of(take candidates: List<Candidate<T>>, most_held: Size = 0) -> Block<T> {
-  claim identical(result.candidates, old candidates)
-
-  is_sparse = candidates.size < most_held / 2
-  if is_sparse { candidates.shrink_to_fit() }
-  held = if is_sparse { candidates.size } else { max(most_held, candidates.size) }
+fn range_of<T: Owned>(candidates: [Candidate<T>]) -> ExpiryRange {
+  claim is_range_of(result, candidates)
 
   var earliest = candidates.first()?.hit.expires else Moment.epoch()
   var latest_final = start_of_time
@@ -45,7 +28,22 @@ pub fn Block.of(take candidates: List<Candidate<T>>, most_held: Size = 0) -> Blo
     if candidate.is_final { latest_final = max(latest_final, expires) }
   }
 
-  Block { candidates, earliest, latest_final, most_held: held }
+  ExpiryRange { earliest, latest_final }
+}
+
+pub type Block<T: Owned> {
+  pub readonly candidates: List<Candidate<T>>,
+  pub readonly range: ExpiryRange,
+
+  // The most candidates that it has held since it last gave back its spare room.
+  most_held: Size,
+}
+  claim is_range_of(@range, @candidates)
+
+pub fn Block.of(take candidates: List<Candidate<T>>) -> Block<T> {
+  claim identical(result.candidates, old candidates)
+
+  Block { range: range_of(candidates), most_held: candidates.size, candidates }
 }
 
 // Counts the final hits before `end` that live at least until `time`.
@@ -53,7 +51,7 @@ pub fn Block.count_lasting(self, end: Size, time: Moment) -> Size {
   require end <= @candidates.size
   claim result == lasting_in(@candidates[..end], time)
 
-  if @latest_final < time { return 0 }
+  if @range.latest_final < time { return 0 }
   @candidates[..end].count(candidate => candidate.is_final and candidate.hit.expires >= time)
 }
 
@@ -73,7 +71,7 @@ internal fn Block.overtake(
   )
   claim has_noted(discards, old discards, old @candidates, @candidates)
 
-  if @earliest > expires { return }
+  if @range.earliest > expires { return }
 
   challenge(edit @candidates[start..], expires, places, edit discards)
   prove identical(
@@ -84,8 +82,7 @@ internal fn Block.overtake(
   prove has_noted_hopeless(discards, old discards, @candidates, places)
   prove has_noted(discards, old discards, old @candidates, @candidates)
   prove has_noted(discards, old discards, @candidates, hopeful(@candidates, places))
-  @candidates.retain(candidate => candidate.times_overtaken < places)
-  self = Block.of(replace(edit @candidates, []), @most_held)
+  @drop_hopeless(places)
 }
 
 // It also notes those that will have to go, since a second pass would slow every arrival.
@@ -114,11 +111,17 @@ pub fn Block.discard_hopeless(edit self, places: Size, edit discards: Discards) 
     if candidate.times_overtaken >= places { discards.note(candidate.hit.expires) }
   }
 
-  // These steps spare a long search, which an importer's proof may not get.
+  // These steps spare a long search, which could fail in an importer with claims.
   prove has_noted_hopeless(discards, old discards, @candidates, places)
   prove has_noted(discards, old discards, @candidates, hopeful(@candidates, places))
-  @candidates.retain(candidate => candidate.times_overtaken < places)
-  self = Block.of(replace(edit @candidates, []), @most_held)
+  @drop_hopeless(places)
+}
+
+// Drops the candidates that can't place, which the caller has already noted as discards.
+fn Block.drop_hopeless(edit self, places: Size) {
+  claim identical(@candidates, hopeful(old @candidates, places))
+
+  @retain(candidate => candidate.times_overtaken < places)
 }
 
 pub fn Block.insert(edit self, offset: Size, take candidate: Candidate<T>) {
@@ -129,8 +132,8 @@ pub fn Block.insert(edit self, offset: Size, take candidate: Candidate<T>) {
   )
 
   expires = candidate.hit.expires
-  @earliest = if @candidates.is_empty() { expires } else { min(@earliest, expires) }
-  if candidate.is_final { @latest_final = max(@latest_final, expires) }
+  @range.earliest = if @candidates.is_empty() { expires } else { min(@range.earliest, expires) }
+  if candidate.is_final { @range.latest_final = max(@range.latest_final, expires) }
   @candidates.insert(offset, candidate)
   @most_held = max(@most_held, @candidates.size)
 }
@@ -141,7 +144,8 @@ pub fn Block.remove(edit self, offset: Size) -> Candidate<T> {
   claim identical(@candidates, (old @candidates)[..offset] + (old @candidates)[offset + 1..])
 
   removed = @candidates.remove(offset)
-  self = Block.of(replace(edit @candidates, []), @most_held)
+  give_back_room(edit @candidates, edit @most_held)
+  @range = range_of(@candidates)
   removed
 }
 
@@ -149,16 +153,33 @@ pub fn Block.remove(edit self, offset: Size) -> Candidate<T> {
 pub fn Block.expire(edit self, now: Moment) {
   claim identical(@candidates, (old @candidates).filter(candidate => candidate.hit.expires > now))
 
-  if @earliest > now { return }
+  if @range.earliest > now { return }
 
-  @candidates.retain(candidate => candidate.hit.expires > now)
-  self = Block.of(replace(edit @candidates, []), @most_held)
+  @retain(candidate => candidate.hit.expires > now)
+}
+
+inline fn Block.retain(edit self, should_stay: pure fn(Candidate<T>) -> Bool) {
+  @candidates.retain(should_stay)
+  give_back_room(edit @candidates, edit @most_held)
+  @range = range_of(@candidates)
+}
+
+// Shrinks a list once most of what it has held is gone, since a List keeps its room when items
+// leave it. Doing so any sooner would copy a block each time that its size wavered.
+fn give_back_room<T: Owned>(edit candidates: List<Candidate<T>>, edit most_held: Size) {
+  claim identical(candidates, old candidates)
+
+  if candidates.size >= most_held / 2 { return }
+  candidates.shrink_to_fit()
+  most_held = candidates.size
 }
 
 pub fn Block.append(edit self, next: Block<T>) {
   claim identical(@candidates, old @candidates + next.candidates)
 
-  self = Block.of(@candidates + next.candidates, @most_held)
+  @candidates = @candidates + next.candidates
+  @most_held = max(@most_held, @candidates.size)
+  @range = range_of(@candidates)
 }
 
 // Removes the second half, and returns it.
@@ -167,11 +188,20 @@ pub fn Block.split(edit self) -> Block<T> {
   claim @candidates.size == (old @candidates).size / 2
 
   second_half = @candidates.split_off(@candidates.size / 2)
-  self = Block.of(replace(edit @candidates, []), @most_held)
+  @range = range_of(@candidates)
   Block.of(second_half)
 }
 
 // The claims are written in terms of these definitions.
+
+spec fn is_range_of<T: Owned>(range: ExpiryRange, candidates: [Candidate<T>]) -> Bool {
+  (every candidate in candidates { range.earliest <= candidate.hit.expires })
+    and (candidates.size == 0
+      or any candidate in candidates { range.earliest == candidate.hit.expires })
+    and (every candidate in candidates {
+      if candidate.is_final { candidate.hit.expires <= range.latest_final }
+    })
+}
 
 // Whether each of them could still place.
 pub spec fn are_hopeful<T: Owned>(candidates: [Candidate<T>], places: Size) -> Bool {

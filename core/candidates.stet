@@ -46,10 +46,10 @@ pub fn Candidates.best(self, count: Size) -> List<Hit<T>> {
 pub fn Candidates.first_expiry(self) -> Moment? {
   claim is_first_expiry(result, @all())
 
-  var first = (try @blocks.first()).earliest
-  for block in @blocks { first = min(first, block.earliest) }
+  var first = (try @blocks.first()).range.earliest
+  for block in @blocks { first = min(first, block.range.earliest) }
 
-  // This spares a long search, which an importer's proof may not get.
+  // This spares a long search, which could fail in an importer with claims.
   proof earliest_of_blocks(@blocks, first)
   first
 }
@@ -121,7 +121,7 @@ internal fn Candidates.insert(
   candidate = Candidate { hit, is_final, times_overtaken }
   insert_at(edit @blocks, at, offset, candidate, places, edit @discards)
   split_if_full(edit @blocks, at)
-  drop_empty(edit @blocks)
+  drop_empty_and_shrink(edit @blocks)
 }
 
 // Returns the position of the hit with this rank, or none if it isn't retained.
@@ -167,7 +167,7 @@ internal fn Candidates.remove(edit self, position: Size) -> Hit<T> {
   proof joined_around(@blocks, at)
   removed = @blocks[at].remove(offset)
   proof joined_around(@blocks, at)
-  drop_empty(edit @blocks)
+  drop_empty_and_shrink(edit @blocks)
   removed.hit
 }
 
@@ -177,7 +177,7 @@ pub fn Candidates.expire(edit self, now: Moment) {
 
   for edit block in @blocks { block.expire(now) }
   proof expired_by_blocks(old @blocks, @blocks, now)
-  drop_empty(edit @blocks)
+  drop_empty_and_shrink(edit @blocks)
 }
 
 // Discards the hits that can't place in a list of this many places. No count changes, since
@@ -189,7 +189,7 @@ pub fn Candidates.discard_hopeless(edit self, places: Size) {
   for edit block in @blocks { block.discard_hopeless(places, edit @discards) }
   proof hopeful_by_blocks(old @blocks, @blocks, places)
   proof noted_by_blocks(@discards, old @blocks, @blocks)
-  drop_empty(edit @blocks)
+  drop_empty_and_shrink(edit @blocks)
 }
 
 // Puts a candidate in a block, and if it's final, counts it against all those below it. This may
@@ -291,7 +291,7 @@ fn join_small<T: Owned>(edit blocks: List<Block<T>>) {
   }
 }
 
-fn drop_empty<T: Owned>(edit blocks: List<Block<T>>) {
+fn drop_empty_and_shrink<T: Owned>(edit blocks: List<Block<T>>) {
   proved require every block in blocks { block.candidates.size <= block_limit }
   claim identical(joined(blocks), joined(old blocks))
   claim every block in blocks { 1 <= block.candidates.size <= block_limit }

@@ -29,9 +29,9 @@ proof fn empty_blocks_add_nothing<T: Owned>(blocks: [Block<T>]) {
 }
 
 proof fn earliest_of_blocks<T: Owned>(blocks: [Block<T>], time: Moment) {
-  require every block in blocks { block.candidates.size > 0 and time <= block.earliest }
+  require every block in blocks { block.candidates.size > 0 and time <= block.range.earliest }
   claim every candidate in joined(blocks) { time <= candidate.hit.expires }
-  claim if any block in blocks { block.earliest == time } {
+  claim if any block in blocks { block.range.earliest == time } {
     any candidate in joined(blocks) { candidate.hit.expires == time }
   }
 
