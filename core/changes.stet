@@ -19,30 +19,27 @@ ChangesDoNotFit is Shown {
 }
 
 // Compares two lists that are both in order of rank, by merging them.
-pub fn Changes.between(before: [Hit<T>], after: [Hit<T>]) -> Changes<T> {
-  spec can_compare = are_comparable(before, after)
-
-  claim if can_compare { result.describe(before, after) }
+internal fn Changes.between(before: [Hit<T>], after: [Hit<T>]) -> Changes<T> {
+  proved require are_comparable(before, after)
+  claim result.describe(before, after)
 
   var changes = Changes<T> { exits: [], moves: [], entries: [] }, from = 0, to = 0
   spec var stayers = before[..0]
   while from < before.size or to < after.size {
     invariant identical(without_exits(before[..from], changes.exits), some(stayers))
-    invariant if can_compare {
-      identical(with_entries(stayers, changes.entries), some(after[..to]))
-    }
+    invariant identical(with_entries(stayers, changes.entries), some(after[..to]))
 
     // Whatever has been merged from either list outranks all that's left of the other.
     invariant every i in 0..from {
-      every j in to..after.size { not can_compare or is_better(before[i], after[j]) }
+      every j in to..after.size { is_better(before[i], after[j]) }
     }
 
     invariant every j in 0..to {
-      every i in from..before.size { not can_compare or is_better(after[j], before[i]) }
+      every i in from..before.size { is_better(after[j], before[i]) }
     }
 
-    invariant if can_compare { changes.are_real(before, after) }
-    invariant if can_compare { changes.has_moves_up_to(from, before, after) }
+    invariant changes.are_real(before, after)
+    invariant changes.has_moves_up_to(from, before, after)
     invariant changes.are_in_order()
     invariant from - changes.exits.size == to - changes.entries.size
     invariant every entry in changes.entries { entry.to < to }
@@ -75,7 +72,7 @@ pub fn Changes.between(before: [Hit<T>], after: [Hit<T>]) -> Changes<T> {
     }
   }
 
-  proof if can_compare { real_changes_have_right_ids(changes, before, after) }
+  proof real_changes_have_right_ids(changes, before, after)
   changes
 }
 

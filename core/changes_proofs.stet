@@ -55,8 +55,7 @@ proof fn real_changes_have_right_ids<T: Owned>(
   before: [Hit<T>],
   after: [Hit<T>],
 ) {
-  require is_ranked(before), is_ranked(after), are_consistent(before, after)
-  require are_consistent(before, before), are_consistent(after, after)
+  require are_comparable(before, after)
   require changes.are_real(before, after), changes.are_in_order()
   claim changes.agree_on_ids(before)
   claim changes.give_no_id_twice()
