@@ -9,10 +9,15 @@ pub type Score = i128
 // Every hit for an item shares one copy of it, which is freed with the last of them.
 pub data Hit<T: Owned> { id: ItemId, score: Score, expires: Moment, item: Frozen<T> }
 
-// Where a hit stands, which is enough to find it without its item. The greater rank is the better.
-pub type Rank = (Score, Moment, ItemId)
+// Where a hit stands, which is enough to find it without its item. Ranks are compared
+// field by field, and the greater is the better.
+pub data Rank { score: Score, expires: Moment, id: ItemId }
 
-pub fn rank_of<T: Owned>(hit: Hit<T>) -> Rank { (hit.score, hit.expires, hit.id) }
+pub Rank is Ordered
+
+pub fn rank_of<T: Owned>(hit: Hit<T>) -> Rank {
+  Rank { score: hit.score, expires: hit.expires, id: hit.id }
+}
 
 // The higher score wins, then the later expiry, and then the later arrival.
 pub fn Hit.outranks(self, other: Hit<T>) -> Bool {

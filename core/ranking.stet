@@ -96,16 +96,16 @@ internal fn Ranking.offer(edit self, take hit: Hit<T>, is_final: Bool) -> Change
 // discarded is needed again. Returns none if the list stays as it was.
 internal fn Ranking.withdraw(edit self, rank: Rank) -> Changes<T>? {
   proved require @can_settle(rank)
-  claim @has_lost(old self, rank.2) and @is_as_current_as(old self)
+  claim @has_lost(old self, rank.id) and @is_as_current_as(old self)
   claim is_report_of(result, (old self).full_top(), @full_top())
-  claim (result is not none) == any hit in (old self).full_top() { hit.id == rank.2 }
+  claim (result is not none) == any hit in (old self).full_top() { hit.id == rank.id }
 
   found = @find(rank)
   proof skyband_starts_with_top(@full, @places, @provisional)
-  proof skyband_without_item(@full, rank.2, @places, @provisional)
-  proof less_is_still_ranked(@full, rank.2)
+  proof skyband_without_item(@full, rank.id, @places, @provisional)
+  proof less_is_still_ranked(@full, rank.id)
   proof if found is some(at) { only_one_has_id(@full, at, @places, @provisional) }
-  @full = proof_only(without_item(@full, rank.2))
+  @full = proof_only(without_item(@full, rank.id))
   proof skyband_starts_with_top(@full, @places, @provisional)
 
   position = try found
@@ -124,7 +124,7 @@ internal fn Ranking.withdraw(edit self, rank: Rank) -> Changes<T>? {
       alive_in(@candidates.all(), now) >= unexpired(@full, now).size
     }
   } by {
-    withdrawal_misses_no_more(old @full, rank.2, now, @places, @provisional)
+    withdrawal_misses_no_more(old @full, rank.id, now, @places, @provisional)
   }
 
   finish_change(edit @deadlines, @candidates, @places, before)
@@ -139,7 +139,7 @@ internal fn Ranking.exchange(
 ) -> Changes<T>? {
   proved require @can_settle(rank), every earlier in @full { earlier.id < hit.id }
   claim @places == old @places
-  claim identical(@full, with_hit(without_item(old @full, rank.2), old hit))
+  claim identical(@full, with_hit(without_item(old @full, rank.id), old hit))
   claim identical(@provisional, marked(old @provisional, (old hit).id, is_final))
   claim every now: Moment {
     if (old self).is_current(now) and (old hit).expires > now { @is_current(now) }
@@ -152,7 +152,7 @@ internal fn Ranking.exchange(
   _ = @withdraw(rank)
   report = @offer(hit, is_final)
   old_list = before else return report
-  prove every other in @full { other.id != rank.2 }
+  prove every other in @full { other.id != rank.id }
   prove are_consistent(old @full, @full)
   Changes.between(old_list, @top())
 }
@@ -161,16 +161,16 @@ internal fn Ranking.exchange(
 // it has been discarded itself, so has every hit that it would overtake.
 internal fn Ranking.confirm(edit self, rank: Rank) {
   proved require @can_settle(rank)
-  claim @has_confirmed(old self, rank.2)
+  claim @has_confirmed(old self, rank.id)
 
   found = @find(rank)
   proof if found is some(at) {
     skyband_after_confirming(@full, at, @places, @provisional)
   } else {
-    discarded_hit_may_be_final(@full, rank.2, @places, @provisional)
+    discarded_hit_may_be_final(@full, rank.id, @places, @provisional)
   }
 
-  @provisional = proof_only(@provisional.without(rank.2))
+  @provisional = proof_only(@provisional.without(rank.id))
   proof skyband_starts_with_top(@full, @places, @provisional)
 
   position = found else return
@@ -187,13 +187,13 @@ internal fn Ranking.confirm(edit self, rank: Rank) {
 fn Ranking.find(self, rank: Rank) -> Size? {
   proved require @can_settle(rank)
   claim if result is some(position) {
-    position < @candidates.all().size and @candidates.all()[position].hit.id == rank.2
+    position < @candidates.all().size and @candidates.all()[position].hit.id == rank.id
   } else {
-    every candidate in @candidates.all() { candidate.hit.id != rank.2 }
+    every candidate in @candidates.all() { candidate.hit.id != rank.id }
   }
 
   claim (result is some(position) and position < @places)
-    == any hit in @full_top() { hit.id == rank.2 }
+    == any hit in @full_top() { hit.id == rank.id }
 
   proof skyband_is_part_of(@full, @places, @provisional)
   proof skyband_starts_with_top(@full, @places, @provisional)
@@ -336,7 +336,7 @@ pub spec fn Ranking.has_confirmed(self, earlier: Ranking<T>, id: ItemId) -> Bool
 // Whether the item's hit, if there is one, is provisional and has this rank.
 pub spec fn Ranking.can_settle(self, rank: Rank) -> Bool {
   every hit in @full {
-    if hit.id == rank.2 { rank_of(hit) == rank and @provisional.has(hit.id) }
+    if hit.id == rank.id { rank_of(hit) == rank and @provisional.has(hit.id) }
   }
 }
 

@@ -4,12 +4,14 @@ part of matcher
 // An item, with its score for each query that it matches.
 data Scored { id: ItemId, expires: Moment, scores: Map<QueryId, Score> }
 
-fn Scored.rank_in(self, query: QueryId) -> Rank? { (try @scores.get(query), @expires, @id) }
+fn Scored.rank_in(self, query: QueryId) -> Rank? {
+  Rank { score: try @scores.get(query), expires: @expires, id: @id }
+}
 
 data Arrival<T: Owned> { scored: Scored, item: Frozen<T>, is_final: Bool }
 
 fn Arrival.hit_in(self, query: QueryId) -> Hit<T>? {
-  (score, expires, id) = try @scored.rank_in(query)
+  Rank { score, expires, id } = try @scored.rank_in(query)
   Hit { id, score, expires, item: @item }
 }
 
@@ -126,7 +128,7 @@ fn confirm_in_lists<T: Owned>(
     proof timetable_has_room(expiries, rankings)
     edit list = rankings[query]
     was_due = list.deadlines
-    list.confirm((score, confirmed.expires, confirmed.id))
+    list.confirm(Rank { score, expires: confirmed.expires, id: confirmed.id })
     expiries.move(query, from: was_due, to: list.deadlines)
   }
 }
