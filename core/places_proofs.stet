@@ -38,8 +38,3 @@ proof fn skyband_of_more_places<T: Owned>(
     skyband_of_more_places(hits[..hits.size - 1], places, more, provisional)
   }
 }
-
-proof fn tops_are_comparable<T: Owned>(hits: [Hit<T>], places: Size, other: Size) {
-  require is_ranked(hits), are_consistent(hits, hits)
-  claim are_comparable(hits[..min(places, hits.size)], hits[..min(other, hits.size)])
-}

@@ -1,37 +1,6 @@
 // Why withdrawing or confirming a hit needs only the candidates, and none that were discarded.
 part of ranking
 
-proof fn skyband_is_part_of<T: Owned>(hits: [Hit<T>], places: Size, provisional: SpecSet<ItemId>) {
-  spec candidates = skyband([], hits, places, provisional)
-
-  require is_ranked(hits)
-
-  claim every candidate in candidates {
-    any hit in hits { identical(hit, candidate.hit) }
-  }
-
-  claim are_ranked(candidates)
-
-  if hits.size > 0 {
-    skyband_is_part_of(hits[..hits.size - 1], places, provisional)
-  }
-}
-
-proof fn other_ids_do_not_matter<T: Owned>(
-  hits: [Hit<T>],
-  places: Size,
-  one: SpecSet<ItemId>,
-  other: SpecSet<ItemId>,
-) {
-  require every hit in hits { one.has(hit.id) == other.has(hit.id) }
-  claim identical(skyband([], hits, places, one), skyband([], hits, places, other))
-
-  if hits.size > 0 {
-    better = hits[..hits.size - 1]
-    other_ids_do_not_matter(better, places, one, other)
-  }
-}
-
 proof fn skyband_without_item<T: Owned>(
   hits: [Hit<T>],
   id: ItemId,
@@ -71,34 +40,12 @@ proof fn withdrawal_misses_no_more<T: Owned>(
   }
 }
 
-proof fn less_is_still_ranked<T: Owned>(hits: [Hit<T>], id: ItemId) {
+proof fn without_item_is_still_ranked<T: Owned>(hits: [Hit<T>], id: ItemId) {
   spec rest = without_item(hits, id)
 
   require is_ranked(hits), are_consistent(hits, hits)
 
   claim is_ranked(rest), are_consistent(hits, rest), are_consistent(rest, rest)
-}
-
-proof fn only_one_has_id<T: Owned>(
-  hits: [Hit<T>],
-  position: Int,
-  places: Size,
-  provisional: SpecSet<ItemId>,
-) {
-  spec candidates = skyband([], hits, places, provisional)
-
-  require is_ranked(hits), are_consistent(hits, hits), 0 <= position < candidates.size
-
-  claim every id: ItemId {
-    if id == candidates[position].hit.id {
-      identical(
-        candidates.filter(candidate => candidate.hit.id != id),
-        candidates[..position] + candidates[position + 1..],
-      )
-    }
-  }
-
-  skyband_is_part_of(hits, places, provisional)
 }
 
 proof fn discarded_hit_may_be_final<T: Owned>(
@@ -160,7 +107,7 @@ proof fn skyband_after_confirming<T: Owned>(
   hit = candidates[position].hit
   rest = without_item(hits, hit.id)
   skyband_is_part_of(hits, places, provisional)
-  less_is_still_ranked(hits, hit.id)
+  without_item_is_still_ranked(hits, hit.id)
   skyband_without_item(hits, hit.id, places, provisional)
   only_one_has_id(hits, position, places, provisional)
   other_ids_do_not_matter(rest, places, provisional, provisional.without(hit.id))
@@ -170,28 +117,6 @@ proof fn skyband_after_confirming<T: Owned>(
   )
   skyband_with_hit(rest, hit, places, position, provisional.without(hit.id))
   hit_returns_to_its_place(hits, hit)
-}
-
-pub proof fn expiry_keeps_withdrawal<T: Owned>(hits: [Hit<T>], id: ItemId, now: Moment) {
-  about unexpired(without_item(hits, id), now)
-
-  claim identical(unexpired(without_item(hits, id), now), without_item(unexpired(hits, now), id))
-
-  if hits.size > 0 { expiry_keeps_withdrawal(hits[..hits.size - 1], id, now) }
-}
-
-pub proof fn contenders_ignore_other_ids<T: Owned>(
-  hits: [Hit<T>],
-  places: Size,
-  one: SpecSet<ItemId>,
-  other: SpecSet<ItemId>,
-) {
-  require is_ranked(hits), every hit in hits { one.has(hit.id) == other.has(hit.id) }
-  claim identical(contenders(hits, places, one), contenders(hits, places, other))
-
-  other_ids_do_not_matter(hits, places, one, other)
-  skyband_is_contenders(hits, hits.size, places, one)
-  skyband_is_contenders(hits, hits.size, places, other)
 }
 
 pub proof fn withdrawal_undoes_arrival<T: Owned>(hits: [Hit<T>], hit: Hit<T>) {

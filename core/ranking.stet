@@ -9,7 +9,7 @@ import ./changes { Changes, are_comparable, are_consistent }
 import ./hits { Hit, ItemId, Rank, is_better, is_ranked, rank_of }
 import ./timetable { Deadlines }
 
-part ranking_proofs, provisional_proofs, places_proofs
+part ranking_proofs, offer_proofs, expiry_proofs, provisional_proofs, places_proofs
 
 pub type Ranking<T: Owned> {
   pub readonly places: Size,
@@ -103,7 +103,7 @@ internal fn Ranking.withdraw(edit self, rank: Rank) -> Changes<T>? {
   found = @find(rank)
   proof skyband_starts_with_top(@full, @places, @provisional)
   proof skyband_without_item(@full, rank.id, @places, @provisional)
-  proof less_is_still_ranked(@full, rank.id)
+  proof without_item_is_still_ranked(@full, rank.id)
   proof if found is some(at) { only_one_has_id(@full, at, @places, @provisional) }
   @full = proof_only(without_item(@full, rank.id))
   proof skyband_starts_with_top(@full, @places, @provisional)
@@ -118,7 +118,7 @@ internal fn Ranking.withdraw(edit self, rank: Rank) -> Changes<T>? {
     identical(first_hits(@candidates.all(), @places), (old self).full_top())
   }
 
-  // Without this the search is long, and fails for some importers' types of item.
+  // Without this the search is long, and fails in some importers with claims.
   prove every now: Moment {
     if @candidates.discards.are_gone_by(now) {
       alive_in(@candidates.all(), now) >= unexpired(@full, now).size
@@ -251,7 +251,7 @@ internal fn Ranking.set_places(edit self, places: Size, now: ProofOnly<Moment>) 
   if places < @places { @candidates.discard_hopeless(places) }
   @places = places
 
-  // This spares a long search, which an importer's proof may not get.
+  // This spares a long search, which could fail in an importer with claims.
   prove if before is some(old_list) {
     are_comparable(old_list, first_hits(@candidates.all(), places))
   } by {
@@ -300,17 +300,109 @@ fn first_to_expire<T: Owned>(hits: [Hit<T>]) -> Moment? {
   hits.min_by(hit => hit.expires)?.expires
 }
 
-// A Ranking retains the hits that could place, and no others.
-pub proof fn retains_just_the_contenders<T: Owned>(ranking: Ranking<T>) {
-  claim identical(
-    ranking.candidates.all().map(each => each.hit),
-    contenders(ranking.full, ranking.places, ranking.provisional),
-  )
+// The claims are written in terms of these definitions.
 
-  skyband_is_contenders(ranking.full, ranking.full.size, ranking.places, ranking.provisional)
+// What the list should be.
+pub spec fn Ranking.full_top(self) -> [Hit<T>] { @full[..min(@places, @full.size)] }
+
+// The candidates among `hits`, which come just below `above` in a full ranking. Each hit counts the
+// final ones above it that last as long, and is a candidate if those are fewer than `places`.
+spec fn skyband<T: Owned>(
+  above: [Hit<T>],
+  hits: [Hit<T>],
+  places: Size,
+  provisional: SpecSet<ItemId>,
+) -> [Candidate<T>] {
+  claim every candidate in result { candidate.times_overtaken < places }
+
+  if hits.size == 0 { return [] }
+  better = hits[..hits.size - 1]
+  hit = hits[hits.size - 1]
+  times_overtaken =
+    lasting(above, hit.expires, provisional) + lasting(better, hit.expires, provisional)
+  if times_overtaken >= places { return skyband(above, better, places, provisional) }
+  skyband(above, better, places, provisional)
+    + [Candidate { hit, is_final: not provisional.has(hit.id), times_overtaken }]
 }
 
-// The claims are written in terms of these definitions.
+// Counts the final hits that live at least until `time`.
+spec fn lasting<T: Owned>(hits: [Hit<T>], time: Moment, provisional: SpecSet<ItemId>) -> Int {
+  hits.count(hit => not provisional.has(hit.id) and hit.expires >= time)
+}
+
+// The hits that would be in the list in the last moment of their lives, if no more came and the
+// other provisional ones were withdrawn. Any other has enough better final ones above it for as
+// long as it lives, and later calls only add to those.
+pub spec fn contenders<T: Owned>(
+  hits: [Hit<T>],
+  places: Size,
+  provisional: SpecSet<ItemId>,
+) -> [Hit<T>] {
+  hits.filter(hit => overtakers(hits, hit, provisional) < places)
+}
+
+pub spec fn overtakers<T: Owned>(hits: [Hit<T>], hit: Hit<T>, provisional: SpecSet<ItemId>) -> Int {
+  hits.count(
+    other => not provisional.has(other.id)
+      and is_better(other, hit)
+      and other.expires >= hit.expires
+  )
+}
+
+pub spec fn with_hit<T: Owned>(hits: [Hit<T>], hit: Hit<T>) -> [Hit<T>] {
+  hits.filter(other => is_better(other, hit))
+    + [hit]
+    + hits.filter(other => not is_better(other, hit))
+}
+
+pub spec fn without_item<T: Owned>(hits: [Hit<T>], id: ItemId) -> [Hit<T>] {
+  hits.filter(hit => hit.id != id)
+}
+
+pub spec fn unexpired<T: Owned>(hits: [Hit<T>], now: Moment) -> [Hit<T>] {
+  hits.filter(hit => hit.expires > now)
+}
+
+pub spec fn marked(provisional: SpecSet<ItemId>, id: ItemId, is_final: Bool) -> SpecSet<ItemId> {
+  if is_final { provisional.without(id) } else { provisional.with_key(id) }
+}
+
+// When the first hit in the list expires.
+pub spec fn Ranking.due(self) -> Moment? { earliest_expiry(@full_top()) }
+
+spec fn earliest_expiry<T: Owned>(hits: [Hit<T>]) -> Moment? {
+  claim (result is none) == (hits.size == 0)
+  claim if result is some(time) {
+    any hit in hits { hit.expires == time }
+  }
+
+  claim if result is some(time) {
+    every hit in hits { hit.expires >= time }
+  }
+
+  last = try hits.last()
+  earlier = earliest_expiry(hits[..hits.size - 1]) else return last.expires
+  if earlier < last.expires { earlier } else { last.expires }
+}
+
+pub spec fn Ranking.is_current(self, now: Moment) -> Bool { @deadlines.are_after(now) }
+
+pub spec fn Ranking.is_as_current_as(self, earlier: Ranking<T>) -> Bool {
+  every now: Moment {
+    if earlier.is_current(now) { @is_current(now) }
+  }
+}
+
+spec fn outlive<T: Owned>(candidates: [Candidate<T>], now: Moment) -> Bool {
+  every candidate in candidates { candidate.hit.expires > now }
+}
+
+// Whether the item's hit, if there is one, is provisional and has this rank.
+pub spec fn Ranking.can_settle(self, rank: Rank) -> Bool {
+  every hit in @full {
+    if hit.id == rank.id { rank_of(hit) == rank and @provisional.has(hit.id) }
+  }
+}
 
 pub spec fn Ranking.has_gained(self, earlier: Ranking<T>, hit: Hit<T>, is_final: Bool) -> Bool {
   @places == earlier.places
@@ -333,21 +425,6 @@ pub spec fn Ranking.has_confirmed(self, earlier: Ranking<T>, id: ItemId) -> Bool
     }
 }
 
-// Whether the item's hit, if there is one, is provisional and has this rank.
-pub spec fn Ranking.can_settle(self, rank: Rank) -> Bool {
-  every hit in @full {
-    if hit.id == rank.id { rank_of(hit) == rank and @provisional.has(hit.id) }
-  }
-}
-
-spec fn outlive<T: Owned>(candidates: [Candidate<T>], now: Moment) -> Bool {
-  every candidate in candidates { candidate.hit.expires > now }
-}
-
-pub spec fn marked(provisional: SpecSet<ItemId>, id: ItemId, is_final: Bool) -> SpecSet<ItemId> {
-  if is_final { provisional.without(id) } else { provisional.with_key(id) }
-}
-
 pub spec fn Ranking.has_expired(self, earlier: Ranking<T>, now: Moment) -> Bool {
   @places == earlier.places
     and identical(@full, unexpired(earlier.full, now))
@@ -355,70 +432,8 @@ pub spec fn Ranking.has_expired(self, earlier: Ranking<T>, now: Moment) -> Bool 
     and @is_current(now)
 }
 
-// When the first hit in the list expires.
-pub spec fn Ranking.due(self) -> Moment? { earliest_expiry(@full_top()) }
-
-pub spec fn Ranking.is_current(self, now: Moment) -> Bool { @deadlines.are_after(now) }
-
-pub spec fn Ranking.is_as_current_as(self, earlier: Ranking<T>) -> Bool {
-  every now: Moment {
-    if earlier.is_current(now) { @is_current(now) }
-  }
-}
-
 // Whether these are exactly the changes from one list to the other, or none if there aren't any.
 pub spec fn is_report_of<T: Owned>(report: Changes<T>?, before: [Hit<T>], after: [Hit<T>]) -> Bool {
   changed = report else return identical(after, before)
   changed.describe(before, after) and not changed.are_empty()
-}
-
-spec fn earliest_expiry<T: Owned>(hits: [Hit<T>]) -> Moment? {
-  claim (result is none) == (hits.size == 0)
-  claim if result is some(time) {
-    any hit in hits { hit.expires == time }
-  }
-
-  claim if result is some(time) {
-    every hit in hits { hit.expires >= time }
-  }
-
-  last = try hits.last()
-  earlier = earliest_expiry(hits[..hits.size - 1]) else return last.expires
-  if earlier < last.expires { earlier } else { last.expires }
-}
-
-// What the list should be.
-pub spec fn Ranking.full_top(self) -> [Hit<T>] { @full[..min(@places, @full.size)] }
-
-pub spec fn with_hit<T: Owned>(hits: [Hit<T>], hit: Hit<T>) -> [Hit<T>] {
-  hits.filter(other => is_better(other, hit))
-    + [hit]
-    + hits.filter(other => not is_better(other, hit))
-}
-
-pub spec fn without_item<T: Owned>(hits: [Hit<T>], id: ItemId) -> [Hit<T>] {
-  hits.filter(hit => hit.id != id)
-}
-
-pub spec fn unexpired<T: Owned>(hits: [Hit<T>], now: Moment) -> [Hit<T>] {
-  hits.filter(hit => hit.expires > now)
-}
-
-// The hits that would be in the list in the last moment of their lives, if no more came and the
-// other provisional ones were withdrawn. Any other has enough better final ones above it for as
-// long as it lives, and later calls only add to those.
-pub spec fn contenders<T: Owned>(
-  hits: [Hit<T>],
-  places: Size,
-  provisional: SpecSet<ItemId>,
-) -> [Hit<T>] {
-  hits.filter(hit => overtakers(hits, hit, provisional) < places)
-}
-
-pub spec fn overtakers<T: Owned>(hits: [Hit<T>], hit: Hit<T>, provisional: SpecSet<ItemId>) -> Int {
-  hits.count(
-    other => not provisional.has(other.id)
-      and is_better(other, hit)
-      and other.expires >= hit.expires
-  )
 }

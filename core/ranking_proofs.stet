@@ -1,28 +1,39 @@
-// Why a Ranking's candidates always agree with the full ranking that it doesn't keep.
+// Facts about a full ranking and its skyband that don't belong to any one kind of change. Each kind
+// has its own file of lemmas, which builds on these.
 part of ranking
 
-// Counts the final hits that live at least until `time`.
-spec fn lasting<T: Owned>(hits: [Hit<T>], time: Moment, provisional: SpecSet<ItemId>) -> Int {
-  hits.count(hit => not provisional.has(hit.id) and hit.expires >= time)
+proof fn ranked_splits<T: Owned>(hits: [Hit<T>], hit: Hit<T>) {
+  require is_ranked(hits)
+  claim identical(
+    hits,
+    hits.filter(other => is_better(other, hit)) + hits.filter(other => not is_better(other, hit)),
+  )
+
+  if hits.size > 0 {
+    better = hits[..hits.size - 1]
+    ranked_splits(better, hit)
+  }
 }
 
-// The candidates among `hits`, which come just below `above` in a full ranking.
-spec fn skyband<T: Owned>(
-  above: [Hit<T>],
-  hits: [Hit<T>],
-  places: Size,
-  provisional: SpecSet<ItemId>,
-) -> [Candidate<T>] {
-  claim every candidate in result { candidate.times_overtaken < places }
+proof fn tops_are_comparable<T: Owned>(hits: [Hit<T>], places: Size, other: Size) {
+  require is_ranked(hits), are_consistent(hits, hits)
+  claim are_comparable(hits[..min(places, hits.size)], hits[..min(other, hits.size)])
+}
 
-  if hits.size == 0 { return [] }
-  better = hits[..hits.size - 1]
-  hit = hits[hits.size - 1]
-  times_overtaken =
-    lasting(above, hit.expires, provisional) + lasting(better, hit.expires, provisional)
-  if times_overtaken >= places { return skyband(above, better, places, provisional) }
-  skyband(above, better, places, provisional)
-    + [Candidate { hit, is_final: not provisional.has(hit.id), times_overtaken }]
+proof fn skyband_is_part_of<T: Owned>(hits: [Hit<T>], places: Size, provisional: SpecSet<ItemId>) {
+  spec candidates = skyband([], hits, places, provisional)
+
+  require is_ranked(hits)
+
+  claim every candidate in candidates {
+    any hit in hits { identical(hit, candidate.hit) }
+  }
+
+  claim are_ranked(candidates)
+
+  if hits.size > 0 {
+    skyband_is_part_of(hits[..hits.size - 1], places, provisional)
+  }
 }
 
 proof fn skyband_starts_with_top<T: Owned>(
@@ -45,28 +56,6 @@ proof fn skyband_starts_with_top<T: Owned>(
   }
 }
 
-proof fn skyband_of_unexpired<T: Owned>(
-  hits: [Hit<T>],
-  now: Moment,
-  places: Size,
-  provisional: SpecSet<ItemId>,
-) {
-  claim identical(
-    skyband([], unexpired(hits, now), places, provisional),
-    skyband([], hits, places, provisional).filter(candidate => candidate.hit.expires > now),
-  )
-
-  if hits.size > 0 {
-    better = hits[..hits.size - 1]
-    hit = hits[hits.size - 1]
-    skyband_of_unexpired(better, now, places, provisional)
-    if hit.expires > now {
-      prove lasting(unexpired(better, now), hit.expires, provisional)
-        == lasting(better, hit.expires, provisional)
-    }
-  }
-}
-
 proof fn skyband_of_join<T: Owned>(
   above: [Hit<T>],
   below: [Hit<T>],
@@ -80,6 +69,43 @@ proof fn skyband_of_join<T: Owned>(
 
   if below.size > 0 {
     skyband_of_join(above, below[..below.size - 1], places, provisional)
+  }
+}
+
+proof fn only_one_has_id<T: Owned>(
+  hits: [Hit<T>],
+  position: Int,
+  places: Size,
+  provisional: SpecSet<ItemId>,
+) {
+  spec candidates = skyband([], hits, places, provisional)
+
+  require is_ranked(hits), are_consistent(hits, hits), 0 <= position < candidates.size
+
+  claim every id: ItemId {
+    if id == candidates[position].hit.id {
+      identical(
+        candidates.filter(candidate => candidate.hit.id != id),
+        candidates[..position] + candidates[position + 1..],
+      )
+    }
+  }
+
+  skyband_is_part_of(hits, places, provisional)
+}
+
+proof fn other_ids_do_not_matter<T: Owned>(
+  hits: [Hit<T>],
+  places: Size,
+  one: SpecSet<ItemId>,
+  other: SpecSet<ItemId>,
+) {
+  require every hit in hits { one.has(hit.id) == other.has(hit.id) }
+  claim identical(skyband([], hits, places, one), skyband([], hits, places, other))
+
+  if hits.size > 0 {
+    better = hits[..hits.size - 1]
+    other_ids_do_not_matter(better, places, one, other)
   }
 }
 
@@ -97,110 +123,6 @@ proof fn discards_are_not_missed<T: Owned>(
   if hits.size > 0 {
     better = hits[..hits.size - 1]
     discards_are_not_missed(better, time, places, provisional)
-  }
-}
-
-proof fn skyband_below_hit<T: Owned>(
-  above: [Hit<T>],
-  hit: Hit<T>,
-  below: [Hit<T>],
-  places: Size,
-  provisional: SpecSet<ItemId>,
-) {
-  require not provisional.has(hit.id)
-  claim identical(
-    skyband(above + [hit], below, places, provisional),
-    overtaken(skyband(above, below, places, provisional), hit.expires, places),
-  )
-
-  if below.size > 0 {
-    skyband_below_hit(above, hit, below[..below.size - 1], places, provisional)
-  }
-}
-
-// A provisional hit overtakes nothing, and whatever a hopeless hit overtakes was already hopeless.
-proof fn skyband_below_harmless<T: Owned>(
-  above: [Hit<T>],
-  hit: Hit<T>,
-  below: [Hit<T>],
-  places: Size,
-  provisional: SpecSet<ItemId>,
-) {
-  require provisional.has(hit.id) or lasting(above, hit.expires, provisional) >= places
-  claim identical(
-    skyband(above + [hit], below, places, provisional),
-    skyband(above, below, places, provisional),
-  )
-
-  if below.size > 0 {
-    skyband_below_harmless(above, hit, below[..below.size - 1], places, provisional)
-  }
-}
-
-proof fn skyband_keeps_side<T: Owned>(
-  above: [Hit<T>],
-  hits: [Hit<T>],
-  hit: Hit<T>,
-  side: Bool,
-  places: Size,
-  provisional: SpecSet<ItemId>,
-) {
-  require every other in hits { is_better(other, hit) == side }
-  claim every candidate in skyband(above, hits, places, provisional) {
-    is_better(candidate.hit, hit) == side
-  }
-
-  if hits.size > 0 {
-    skyband_keeps_side(above, hits[..hits.size - 1], hit, side, places, provisional)
-  }
-}
-
-proof fn ranked_splits<T: Owned>(hits: [Hit<T>], hit: Hit<T>) {
-  require is_ranked(hits)
-  claim identical(
-    hits,
-    hits.filter(other => is_better(other, hit)) + hits.filter(other => not is_better(other, hit)),
-  )
-
-  if hits.size > 0 {
-    better = hits[..hits.size - 1]
-    ranked_splits(better, hit)
-  }
-}
-
-proof fn skyband_with_hit<T: Owned>(
-  hits: [Hit<T>],
-  hit: Hit<T>,
-  places: Size,
-  position: Int,
-  provisional: SpecSet<ItemId>,
-) {
-  spec candidates = skyband([], hits, places, provisional)
-
-  require is_ranked(hits), every earlier in hits { earlier.id != hit.id }
-  require 0 <= position <= candidates.size
-  require position == 0 or is_better(candidates[position - 1].hit, hit)
-  require position == candidates.size or not is_better(candidates[position].hit, hit)
-
-  claim is_ranked(with_hit(hits, hit))
-  claim identical(
-    skyband([], with_hit(hits, hit), places, provisional),
-    inserted(candidates, position, hit, not provisional.has(hit.id), places),
-  )
-
-  above = hits.filter(other => is_better(other, hit))
-  below = hits.filter(other => not is_better(other, hit))
-  ranked_splits(hits, hit)
-  skyband_of_join(above, below, places, provisional)
-  skyband_keeps_side([], above, hit, true, places, provisional)
-  skyband_keeps_side(above, below, hit, false, places, provisional)
-  prove identical(candidates[..position], skyband([], above, places, provisional))
-  discards_are_not_missed(above, hit.expires, places, provisional)
-  skyband_of_join(above + [hit], below, places, provisional)
-  if provisional.has(hit.id) or lasting(above, hit.expires, provisional) >= places {
-    skyband_below_harmless(above, hit, below, places, provisional)
-  } else {
-    skyband_below_hit(above, hit, below, places, provisional)
   }
 }
 
@@ -232,80 +154,26 @@ proof fn skyband_is_contenders<T: Owned>(
   }
 }
 
-proof fn inserted_outlive<T: Owned>(
-  candidates: [Candidate<T>],
-  position: Int,
-  hit: Hit<T>,
-  is_final: Bool,
+pub proof fn contenders_ignore_other_ids<T: Owned>(
+  hits: [Hit<T>],
   places: Size,
+  one: SpecSet<ItemId>,
+  other: SpecSet<ItemId>,
 ) {
-  require 0 <= position <= candidates.size
-  claim every now: Moment {
-    if outlive(candidates, now) and hit.expires > now {
-      outlive(inserted(candidates, position, hit, is_final, places), now)
-    }
-  }
+  require is_ranked(hits), every hit in hits { one.has(hit.id) == other.has(hit.id) }
+  claim identical(contenders(hits, places, one), contenders(hits, places, other))
+
+  other_ids_do_not_matter(hits, places, one, other)
+  skyband_is_contenders(hits, hits.size, places, one)
+  skyband_is_contenders(hits, hits.size, places, other)
 }
 
-proof fn unexpired_top_stays<T: Owned>(hits: [Hit<T>], now: Moment, places: Size) {
-  spec top = hits[..min(places, hits.size)]
-  spec alive = unexpired(hits, now)
-
-  require every hit in top { hit.expires > now }
-
-  claim identical(alive[..min(places, alive.size)], top)
-}
-
-proof fn expiry_keeps_sides<T: Owned>(hits: [Hit<T>], hit: Hit<T>, now: Moment) {
+// A Ranking retains the hits that could place, and no others.
+pub proof fn retains_just_the_contenders<T: Owned>(ranking: Ranking<T>) {
   claim identical(
-    unexpired(hits.filter(other => is_better(other, hit)), now),
-    unexpired(hits, now).filter(other => is_better(other, hit)),
-  )
-  claim identical(
-    unexpired(hits.filter(other => not is_better(other, hit)), now),
-    unexpired(hits, now).filter(other => not is_better(other, hit)),
-  )
-
-  if hits.size > 0 { expiry_keeps_sides(hits[..hits.size - 1], hit, now) }
-}
-
-// There's no need to call `expire` until a deadline comes, since any other hit that has expired by
-// then was already discarded.
-pub proof fn stale_hits_do_not_matter<T: Owned>(ranking: Ranking<T>, now: Moment) {
-  spec alive = unexpired(ranking.full, now)
-
-  require ranking.is_current(now)
-
-  claim is_ranked(alive)
-  claim identical(alive[..min(ranking.places, alive.size)], ranking.full_top())
-  claim identical(
-    contenders(alive, ranking.places, ranking.provisional),
+    ranking.candidates.all().map(each => each.hit),
     contenders(ranking.full, ranking.places, ranking.provisional),
   )
 
-  skyband_of_unexpired(ranking.full, now, ranking.places, ranking.provisional)
-  filter_all(ranking.candidates.all(), candidate => candidate.hit.expires > now)
-  skyband_starts_with_top(ranking.full, ranking.places, ranking.provisional)
-  skyband_starts_with_top(alive, ranking.places, ranking.provisional)
   skyband_is_contenders(ranking.full, ranking.full.size, ranking.places, ranking.provisional)
-  skyband_is_contenders(alive, alive.size, ranking.places, ranking.provisional)
-}
-
-// A hit's place among the unexpired ones doesn't depend on when the others were dropped.
-pub proof fn expiry_keeps_new_hit<T: Owned>(hits: [Hit<T>], hit: Hit<T>, now: Moment) {
-  about unexpired(with_hit(hits, hit), now)
-
-  require hit.expires > now
-
-  claim identical(unexpired(with_hit(hits, hit), now), with_hit(unexpired(hits, now), hit))
-
-  expiry_keeps_sides(hits, hit, now)
-}
-
-pub proof fn later_expiry_covers_earlier<T: Owned>(hits: [Hit<T>], earlier: Moment, now: Moment) {
-  about unexpired(unexpired(hits, earlier), now)
-
-  require earlier <= now
-
-  claim identical(unexpired(unexpired(hits, earlier), now), unexpired(hits, now))
 }
