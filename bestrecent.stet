@@ -8,6 +8,7 @@ pub module
 import ./core/changes
 import ./core/hits
 import ./core/matcher
+import ./core/refusals
 import ./core/term_index
 
 pub type Matcher<T: Owned> = matcher.Matcher<T>
@@ -23,8 +24,8 @@ pub type Exit = changes.Exit
 pub type Move = changes.Move
 pub type Entry<T: Owned> = changes.Entry<T>
 
-pub type ClockWentBack = matcher.ClockWentBack
-pub type NotProvisional = matcher.NotProvisional
-pub type CannotSetPlaces = matcher.CannotSetPlaces
-pub type PlacesRefusal = matcher.PlacesRefusal
+pub type ClockWentBack = refusals.ClockWentBack
+pub type NotProvisional = refusals.NotProvisional
+pub type CannotSetPlaces = refusals.CannotSetPlaces
+pub type PlacesRefusal = refusals.PlacesRefusal
 pub type ChangesDoNotFit = changes.ChangesDoNotFit

@@ -2,46 +2,16 @@
 import ./changes { Changes }
 import ./hits { Hit, ItemId, Rank, Score, is_ranked }
 import ./ranking { Ranking, contenders, is_report_of, marked, unexpired, with_hit, without_item }
+import ./refusals { CannotSetPlaces, ClockWentBack, NotProvisional }
 import ./schedule
 import ./term_index { QueryId, TermIndex, Weight }
 import ./timetable { Deadlines, Timetable }
 import ./unconfirmed { Receipt, Unconfirmed }
 
-part revising, matcher_proofs
+part revising, matcher_definitions, matcher_proofs
 
 // What one call did to one query's list.
 pub data Update<T: Owned> { query: QueryId, changes: Changes<T> }
-
-// The clock can't go back, since the items that have expired are gone.
-pub data ClockWentBack { now: Moment, asked: Moment }
-
-ClockWentBack is Shown {
-  fn text(self) -> Text { "the clock can't go back from {@now} to {@asked}" }
-}
-
-// The item is final, expired, withdrawn or replaced by a correction, or hasn't arrived.
-pub data NotProvisional { id: ItemId }
-
-NotProvisional is Shown {
-  fn text(self) -> Text { "no unexpired provisional item has the id {Int(@id)}" }
-}
-
-pub data CannotSetPlaces { query: QueryId, reason: PlacesRefusal }
-
-pub type PlacesRefusal =
-  | not_registered
-  // A longer list might need items that the query has discarded. The last of them expires then.
-  | discarded_until(Moment)
-
-CannotSetPlaces is Shown {
-  fn text(self) -> Text {
-    match @reason {
-      :not_registered => "can't set the places of query {Int(@query)}, since it isn't registered"
-      :discarded_until(time) => "can't give query {Int(@query)} more places before {time}, "
-        + "since it has discarded items that a longer list might need"
-    }
-  }
-}
 
 // Holds the queries and their lists. T is the caller's own type of item.
 pub type Matcher<T: Owned> {
@@ -275,60 +245,6 @@ pub fn Matcher.confirm(edit self, id: ItemId) fails NotProvisional {
   confirm_in_lists(edit @rankings, edit @expiries, confirmed)
 }
 
-// Numbers an item and offers it to the queries. If it's a correction, they give up the old one too.
-fn Matcher.take_in(
-  edit self,
-  take item: T,
-  terms: [(Str, Weight)],
-  expires: Moment,
-  is_final: Bool,
-  replaced: ItemId? = none,
-) -> (ItemId, List<Update<T>>) {
-  proved require if replaced is some(old_id) { @is_provisional(old_id) }
-  claim @now == old @now and @has_queries_of(old self)
-  claim @items_added == old @items_added + 1 and Int(result.0) == old @items_added
-  claim never panics except [next_number, term_index.add_product]
-  claim terminates
-  claim are_reported(result.1, old @rankings, @rankings) and are_in_order(result.1)
-  claim every shared: Frozen<T> {
-    if identical(shared.value, old item) {
-      @has_taken_in(shared, terms, expires, old self, replaced)
-    }
-  }
-
-  claim @has_provisional_items_of(old self, replaced, if is_final { none } else { some(expires) })
-
-  var revision = Revision<T> {}
-  if replaced is some(old_id) {
-    revision.withdrawn = redeem(edit @unconfirmed, @index, old_id)
-  }
-
-  id = ItemId(next_number(edit @items_added))
-
-  // `stet prove --thorough` needs this for the callers' claims about panics.
-  prove Int(id) == old @items_added
-  if expires > @now {
-    if not is_final { @unconfirmed.add(id, Receipt(terms, expires)) }
-    scored = Scored { id, expires, scores: @index.scores(terms) }
-    revision.arrival = Arrival { scored, item: Frozen.of(item), is_final }
-  }
-
-  proof if revision.withdrawn is some(gone) { receipt_finds_every_hit(old self, gone) }
-  updates = revise_lists(edit @rankings, edit @expiries, revision)
-  proof lists_follow_revision(old self, revision, @rankings, @unconfirmed)
-
-  // These steps spare a long search, which an importer's proof may not get.
-  prove revision.withdrawn?.id == replaced
-  prove every query: QueryId {
-    if revision.arrival is some(arrival) and @has(query) and @matches(query, terms) {
-      Score.of(@score(query, terms)) is some(score)
-        and identical(arrival.hit_in(query), some(Hit { id, score, expires, item: arrival.item }))
-    }
-  }
-
-  (id, updates)
-}
-
 // Moves the clock forward, and drops the items that expire at or before `now`. Returns one update
 // for each list that changed, in order of registration, however many of its hits expired.
 pub fn Matcher.advance(edit self, now: Moment) -> List<Update<T>> fails ClockWentBack {
@@ -484,172 +400,3 @@ pub fn Matcher.next_expiry(self) -> Moment? {
 
 // Returns the count, and adds one to it. This panics only after 2^63 - 1 calls.
 pub fn next_number(edit count: Int) -> Int { replace(edit count, count + 1) }
-
-// The claims are written in terms of these definitions.
-
-pub spec fn Matcher.has(self, query: QueryId) -> Bool { @rankings.has(query) }
-
-pub spec fn Matcher.places(self, query: QueryId) -> Size { @rankings.get(query)?.places else 0 }
-
-// Whether the query is registered, and either isn't growing or has outlasted all that it discarded.
-pub spec fn Matcher.can_have_places(self, query: QueryId, places: Size) -> Bool {
-  list = @rankings.get(query) else return false
-  places <= list.places or if list.discarded_until() is some(time) { time <= @now }
-}
-
-// Whether the query has just these terms, with these weights.
-pub spec fn Matcher.has_terms(self, query: QueryId, terms: [(Str, Weight)]) -> Bool {
-  @index.has_terms(query, terms)
-}
-
-// Whether an item with these terms shares one with the query.
-pub spec fn Matcher.matches(self, query: QueryId, terms: [(Str, Weight)]) -> Bool {
-  @index.matches(query, terms)
-}
-
-// What an item with these terms scores for the query.
-pub spec fn Matcher.score(self, query: QueryId, terms: [(Str, Weight)]) -> Int {
-  @index.score(query, terms)
-}
-
-// When the item expires, or none if it can't be withdrawn, corrected or confirmed.
-pub spec fn Matcher.provisional_until(self, id: ItemId) -> Moment? {
-  @unconfirmed.receipts.get(id)?.expires
-}
-
-pub spec fn Matcher.is_provisional(self, id: ItemId) -> Bool { @provisional_until(id) is not none }
-
-pub spec fn Matcher.provisional_ids(self) -> SpecSet<ItemId> {
-  claim every id: ItemId { result.has(id) == @is_provisional(id) }
-
-  SpecSet.of(SpecMap.of(@unconfirmed.receipts).keys())
-}
-
-// Whether the same items are provisional as before, less the one that was settled. With
-// `new_until`, so is the next item to be numbered, unless that time has come.
-pub spec fn Matcher.has_provisional_items_of(
-  self,
-  earlier: Matcher<T>,
-  settled: ItemId?,
-  new_until: Moment?,
-) -> Bool {
-  every id: ItemId {
-    if Int(id) == earlier.items_added and new_until is some(time) and time > @now {
-      @provisional_until(id) == time
-    } else if settled == id {
-      not @is_provisional(id)
-    } else {
-      @provisional_until(id) == earlier.provisional_until(id)
-    }
-  }
-}
-
-// Every unexpired hit since the query was registered, best first, whether or not it was retained.
-// It leaves out those that were withdrawn or replaced.
-pub spec fn Matcher.full_ranking(self, query: QueryId) -> [Hit<T>] {
-  if @rankings.get(query) is some(list) { unexpired(list.full, @now) } else { [] }
-}
-
-// What the query's list should be.
-pub spec fn Matcher.full_top(self, query: QueryId) -> [Hit<T>] {
-  @full_ranking(query)[..min(@places(query), @full_ranking(query).size)]
-}
-
-// Whether an arrival joined the full ranking of each query that shares a term with it, and no
-// other, and any item that it replaced has left them all.
-pub spec fn Matcher.has_taken_in(
-  self,
-  item: Frozen<T>,
-  terms: [(Str, Weight)],
-  expires: Moment,
-  earlier: Matcher<T>,
-  replaced: ItemId?,
-) -> Bool {
-  id = ItemId(earlier.items_added)
-  every query: QueryId {
-    kept = less(earlier.full_ranking(query), replaced)
-    if @has(query) and expires > @now and @matches(query, terms) {
-      Score.of(@score(query, terms)) is some(score)
-        and identical(@full_ranking(query), with_hit(kept, Hit { id, score, expires, item }))
-    } else {
-      identical(@full_ranking(query), kept)
-    }
-  }
-}
-
-spec fn less<T: Owned>(ranked: [Hit<T>], gone: ItemId?) -> [Hit<T>] {
-  if gone is some(id) { without_item(ranked, id) } else { ranked }
-}
-
-pub spec fn Matcher.has_queries_of(self, earlier: Matcher<T>) -> Bool {
-  identical(@index, earlier.index) and every query: QueryId {
-    @has(query) == earlier.has(query) and @places(query) == earlier.places(query)
-  }
-}
-
-pub spec fn Matcher.differs_only_in(self, query: QueryId, earlier: Matcher<T>) -> Bool {
-  @now == earlier.now
-    and @items_added == earlier.items_added
-    and identical(@unconfirmed, earlier.unconfirmed)
-    and @index.differs_only_in(query, earlier.index)
-    and every other: QueryId {
-      other == query or identical(@rankings.get(other), earlier.rankings.get(other))
-    }
-}
-
-// Whether each list that changed has one update, which has exactly its changes, and no other list
-// has any.
-spec fn are_reported<T: Owned>(
-  updates: [Update<T>],
-  before: Map<QueryId, Ranking<T>>,
-  after: Map<QueryId, Ranking<T>>,
-) -> Bool {
-  (every update in updates {
-    before.has(update.query)
-      and after.has(update.query)
-      and update.changes.describe(before[update.query].full_top(), after[update.query].full_top())
-      and not update.changes.are_empty()
-  })
-    and (every query, list in after {
-      (before.has(query) and identical(list.full_top(), before[query].full_top()))
-        or any update in updates { update.query == query }
-    })
-    and (every j in 0..updates.size {
-      every i in 0..j { updates[i].query != updates[j].query }
-    })
-}
-
-// Whether the updates are in the order that their queries were registered.
-spec fn are_in_order<T: Owned>(updates: [Update<T>]) -> Bool {
-  every j in 0..updates.size {
-    every i in 0..j { updates[i].query < updates[j].query }
-  }
-}
-
-// Whether the timetable has each list's deadlines, and nothing else.
-spec fn is_in_step<T: Owned>(expiries: Timetable, rankings: Map<QueryId, Ranking<T>>) -> Bool {
-  every query: QueryId {
-    expiries.has(query, rankings.get(query)?.deadlines else Deadlines {})
-  }
-}
-
-// Whether just the list's provisional hits have receipts, until they expire, and scoring a receipt
-// again gives its hit's rank.
-spec fn has_receipts<T: Owned>(
-  query: QueryId,
-  list: Ranking<T>,
-  items: Unconfirmed,
-  index: TermIndex,
-  now: Moment,
-) -> Bool {
-  every hit in list.full {
-    if items.receipts.get(hit.id) is some(receipt) {
-      list.provisional.has(hit.id)
-        and hit.expires == receipt.expires
-        and index.matches(query, receipt.given_terms())
-        and hit.score == index.score(query, receipt.given_terms())
-    } else {
-      hit.expires <= now or not list.provisional.has(hit.id)
-    }
-  }
-}

@@ -46,6 +46,60 @@ fn Revision.apply(self, query: QueryId, edit list: Ranking<T>) -> Changes<T>? {
   list.withdraw(try leaving)
 }
 
+// Numbers an item and offers it to the queries. If it's a correction, they give up the old one too.
+fn Matcher.take_in(
+  edit self,
+  take item: T,
+  terms: [(Str, Weight)],
+  expires: Moment,
+  is_final: Bool,
+  replaced: ItemId? = none,
+) -> (ItemId, List<Update<T>>) {
+  proved require if replaced is some(old_id) { @is_provisional(old_id) }
+  claim @now == old @now and @has_queries_of(old self)
+  claim @items_added == old @items_added + 1 and Int(result.0) == old @items_added
+  claim never panics except [next_number, term_index.add_product]
+  claim terminates
+  claim are_reported(result.1, old @rankings, @rankings) and are_in_order(result.1)
+  claim every shared: Frozen<T> {
+    if identical(shared.value, old item) {
+      @has_taken_in(shared, terms, expires, old self, replaced)
+    }
+  }
+
+  claim @has_provisional_items_of(old self, replaced, if is_final { none } else { some(expires) })
+
+  var revision = Revision<T> {}
+  if replaced is some(old_id) {
+    revision.withdrawn = redeem(edit @unconfirmed, @index, old_id)
+  }
+
+  id = ItemId(next_number(edit @items_added))
+
+  // `stet prove --thorough` needs this for the callers' claims about panics.
+  prove Int(id) == old @items_added
+  if expires > @now {
+    if not is_final { @unconfirmed.add(id, Receipt(terms, expires)) }
+    scored = Scored { id, expires, scores: @index.scores(terms) }
+    revision.arrival = Arrival { scored, item: Frozen.of(item), is_final }
+  }
+
+  proof if revision.withdrawn is some(gone) { receipt_finds_every_hit(old self, gone) }
+  updates = revise_lists(edit @rankings, edit @expiries, revision)
+  proof lists_follow_revision(old self, revision, @rankings, @unconfirmed)
+
+  // These steps spare a long search, which could fail in an importer with claims.
+  prove revision.withdrawn?.id == replaced
+  prove every query: QueryId {
+    if revision.arrival is some(arrival) and @has(query) and @matches(query, terms) {
+      Score.of(@score(query, terms)) is some(score)
+        and identical(arrival.hit_in(query), some(Hit { id, score, expires, item: arrival.item }))
+    }
+  }
+
+  (id, updates)
+}
+
 // Returns an update for each list that changed, in order of registration.
 fn revise_lists<T: Owned>(
   edit rankings: Map<QueryId, Ranking<T>>,
