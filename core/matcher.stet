@@ -1,7 +1,10 @@
 // The calls that the package offers, which bestrecent.stet exports.
 import ./changes { Changes }
 import ./hits { Hit, ItemId, Rank, Score, is_ranked }
-import ./ranking { Ranking, contenders, is_report_of, marked, unexpired, with_hit, without_item }
+import ./ranking {
+  Ranking, contenders, contenders_ignore_other_ids, is_report_of, marked, stale_hits_do_not_matter,
+  unexpired, with_hit, without_item,
+}
 import ./refusals { CannotSetPlaces, ClockWentBack, NotProvisional }
 import ./schedule
 import ./term_index { QueryId, TermIndex, Weight }
@@ -13,7 +16,8 @@ part revising, matcher_definitions, matcher_proofs
 // What one call did to one query's list.
 pub data Update<T: Owned> { query: QueryId, changes: Changes<T> }
 
-// Holds the queries and their lists. T is the caller's own type of item.
+// Holds the queries, each with a Ranking of the hits that it retains. The first of those are its
+// list. T is the caller's own type of item.
 pub type Matcher<T: Owned> {
   pub readonly now: Moment,
   index: TermIndex = TermIndex.new(),
@@ -23,17 +27,19 @@ pub type Matcher<T: Owned> {
   queries_registered: Int = 0,
   items_added: Int = 0,
 }
-  claim every _, list in @rankings {
-    every hit in list.full { Int(hit.id) < @items_added }
+  claim every _, ranking in @rankings {
+    every hit in ranking.full { Int(hit.id) < @items_added }
   }
   claim every query, _ in @rankings { Int(query) < @queries_registered }
   claim every query: QueryId { @rankings.has(query) or @index.lacks(query) }
   claim is_in_step(@expiries, @rankings)
-  claim every _, list in @rankings { list.is_current(@now) }
+  claim every _, ranking in @rankings { ranking.is_current(@now) }
   claim every id, receipt in @unconfirmed.receipts {
     Int(id) < @items_added and receipt.expires > @now
   }
-  claim every query, list in @rankings { has_receipts(query, list, @unconfirmed, @index, @now) }
+  claim every query, ranking in @rankings {
+    has_receipts(query, ranking, @unconfirmed, @index, @now)
+  }
   claim every method { @queries_registered >= old @queries_registered }
   // A query keeps its terms for as long as it's registered.
   claim every method {
@@ -104,14 +110,14 @@ pub fn Matcher.set_places(edit self, query: QueryId, places: Size) -> List<Updat
   }
 
   proof timetable_has_room(@expiries, @rankings)
-  edit list = @rankings.get(query) else fail CannotSetPlaces { query, reason: :not_registered }
-  if places > list.places and list.discarded_until() is some(time) and time > @now {
+  edit ranking = @rankings.get(query) else fail CannotSetPlaces { query, reason: :not_registered }
+  if places > ranking.places and ranking.discarded_until() is some(time) and time > @now {
     fail CannotSetPlaces { query, reason: :discarded_until(time) }
   }
 
-  was_due = list.deadlines
-  report = list.set_places(places, proof_only(@now))
-  @expiries.move(query, from: was_due, to: list.deadlines)
+  was_due = ranking.deadlines
+  report = ranking.set_places(places, proof_only(@now))
+  @expiries.move(query, from: was_due, to: ranking.deadlines)
   if report is some(changed) { [Update { query, changes: changed }] } else { [] }
 }
 
@@ -186,8 +192,8 @@ pub fn Matcher.withdraw(edit self, id: ItemId) -> List<Update<T>> fails NotProvi
   withdrawn = redeem(edit @unconfirmed, @index, id) else fail NotProvisional { id }
   proof receipt_finds_every_hit(old self, withdrawn)
   revision = Revision<T> { withdrawn }
-  updates = revise_lists(edit @rankings, edit @expiries, revision)
-  proof lists_follow_revision(old self, revision, @rankings, @unconfirmed)
+  updates = revise_rankings(edit @rankings, edit @expiries, revision)
+  proof rankings_follow_revision(old self, revision, @rankings, @unconfirmed)
   updates
 }
 
@@ -242,7 +248,7 @@ pub fn Matcher.confirm(edit self, id: ItemId) fails NotProvisional {
 
   confirmed = redeem(edit @unconfirmed, @index, id) else fail NotProvisional { id }
   proof receipt_finds_every_hit(old self, confirmed)
-  confirm_in_lists(edit @rankings, edit @expiries, confirmed)
+  confirm_in_rankings(edit @rankings, edit @expiries, confirmed)
 }
 
 // Moves the clock forward, and drops the items that expire at or before `now`. Returns one update
@@ -287,54 +293,58 @@ pub fn Matcher.advance(edit self, now: Moment) -> List<Update<T>> fails ClockWen
     decreases @rankings.entry_list().count(entry => not entry.value.is_current(now))
     invariant are_reported(updates, old @rankings, @rankings)
     invariant every update in updates {
-      @rankings.get(update.query) is some(list) and list.is_current(now)
+      @rankings.get(update.query) is some(ranking) and ranking.is_current(now)
     }
 
     invariant every update in updates {
-      (old @rankings).get(update.query) is some(list) and list.due() is some(time) and time <= now
+      (old @rankings).get(update.query) is some(ranking)
+        and ranking.due() is some(time)
+        and time <= now
     }
 
-    invariant updates.size > 0 or every other, list in @rankings {
-      list.deadlines.listed == (old @rankings)[other].deadlines.listed
+    invariant updates.size > 0 or every other, ranking in @rankings {
+      ranking.deadlines.listed == (old @rankings)[other].deadlines.listed
     }
 
-    // A list is either untouched or finished, so none is reported twice.
-    invariant every other, list in @rankings {
-      identical(list, (old @rankings)[other]) or list.has_expired((old @rankings)[other], now)
+    // A ranking is either untouched or finished, so none is reported twice.
+    invariant every other, ranking in @rankings {
+      identical(ranking, (old @rankings)[other]) or ranking.has_expired((old @rankings)[other], now)
     }
 
     invariant is_in_step(@expiries, @rankings)
 
     // Some types of item prove without this, but not those that hold a float.
-    invariant every _, list in @rankings {
-      every hit in list.full { Int(hit.id) < @items_added }
+    invariant every _, ranking in @rankings {
+      every hit in ranking.full { Int(hit.id) < @items_added }
     }
 
     proof timetable_has_room(@expiries, @rankings)
     spec earlier = @rankings
     prove earlier.has(query) and not earlier[query].is_current(now)
-    edit list = @rankings[query]
-    was_due = list.deadlines
-    report = list.expire(now)
-    @expiries.move(query, from: was_due, to: list.deadlines)
+    edit ranking = @rankings[query]
+    was_due = ranking.deadlines
+    report = ranking.expire(now)
+    @expiries.move(query, from: was_due, to: ranking.deadlines)
     prove @rankings[query].is_current(now)
     proof one_more_is_reported(updates, query, report, old @rankings, earlier, @rankings)
     if report is some(changed) { updates.push(Update { query, changes: changed }) }
   }
 
-  prove every query, list in @rankings { has_receipts(query, list, @unconfirmed, @index, now) } by {
-    expiry_keeps_receipts(old self, query, list, @unconfirmed, now)
+  prove every query, ranking in @rankings {
+    has_receipts(query, ranking, @unconfirmed, @index, now)
+  } by {
+    expiry_keeps_receipts(old self, query, ranking, @unconfirmed, now)
   }
 
   prove if updates.first() is some(update) {
-    (old @rankings).get(update.query) is some(list)
-      and list.deadlines.listed is some(time)
+    (old @rankings).get(update.query) is some(ranking)
+      and ranking.deadlines.listed is some(time)
       and time <= now
       and (old @expiries).listed.has(time, update.query)
   }
 
   prove if updates.size == 0 and (old @expiries).listed.first() is some((time, query)) {
-    @rankings.get(query) is some(list) and list.deadlines.listed == time and time > now
+    @rankings.get(query) is some(ranking) and ranking.deadlines.listed == time and time > now
   }
 
   updates.sort_by(update => update.query)
@@ -352,9 +362,9 @@ pub fn Matcher.top(self, query: QueryId) -> List<Hit<T>>? {
   // It's the same list that the claims about updates describe.
   claim if result is some(list) { identical(list, @rankings[query].full_top()) }
 
-  list = try @rankings.get(query)
-  proof ranking.stale_hits_do_not_matter(list, @now)
-  list.top()
+  ranking = try @rankings.get(query)
+  proof stale_hits_do_not_matter(ranking, @now)
+  ranking.top()
 }
 
 // Returns how many items a query retains, in its list or waiting below it, or none if it isn't
@@ -367,10 +377,10 @@ pub fn Matcher.retained(self, query: QueryId) -> Size? {
     count == contenders(@full_ranking(query), @places(query), @provisional_ids()).size
   }
 
-  list = try @rankings.get(query)
-  proof ranking.stale_hits_do_not_matter(list, @now)
-  proof lists_know_what_is_provisional(self, query)
-  list.retained()
+  ranking = try @rankings.get(query)
+  proof stale_hits_do_not_matter(ranking, @now)
+  proof rankings_know_what_is_provisional(self, query)
+  ranking.retained()
 }
 
 // Returns the earliest time at which `advance` would change a list, or none if they're all empty.
@@ -394,7 +404,7 @@ pub fn Matcher.next_expiry(self) -> Moment? {
   // A caller who sleeps until then never spins.
   claim if result is some(time) { time > @now }
 
-  proof lists_are_current(self)
+  proof rankings_are_current(self)
   (try @expiries.listed.first()).0
 }
 

@@ -7,8 +7,8 @@ pub spec fn Matcher.places(self, query: QueryId) -> Size { @rankings.get(query)?
 
 // Whether the query is registered, and either isn't growing or has outlasted all that it discarded.
 pub spec fn Matcher.can_have_places(self, query: QueryId, places: Size) -> Bool {
-  list = @rankings.get(query) else return false
-  places <= list.places or if list.discarded_until() is some(time) { time <= @now }
+  ranking = @rankings.get(query) else return false
+  places <= ranking.places or if ranking.discarded_until() is some(time) { time <= @now }
 }
 
 // Whether the query has just these terms, with these weights.
@@ -61,7 +61,7 @@ pub spec fn Matcher.has_provisional_items_of(
 // Every unexpired hit since the query was registered, best first, whether or not it was retained.
 // It leaves out those that were withdrawn or replaced.
 pub spec fn Matcher.full_ranking(self, query: QueryId) -> [Hit<T>] {
-  if @rankings.get(query) is some(list) { unexpired(list.full, @now) } else { [] }
+  if @rankings.get(query) is some(ranking) { unexpired(ranking.full, @now) } else { [] }
 }
 
 // What the query's list should be.
@@ -81,7 +81,7 @@ pub spec fn Matcher.has_taken_in(
 ) -> Bool {
   id = ItemId(earlier.items_added)
   every query: QueryId {
-    kept = less(earlier.full_ranking(query), replaced)
+    kept = without_withdrawn(earlier.full_ranking(query), replaced)
     if @has(query) and expires > @now and @matches(query, terms) {
       Score.of(@score(query, terms)) is some(score)
         and identical(@full_ranking(query), with_hit(kept, Hit { id, score, expires, item }))
@@ -91,8 +91,8 @@ pub spec fn Matcher.has_taken_in(
   }
 }
 
-spec fn less<T: Owned>(ranked: [Hit<T>], gone: ItemId?) -> [Hit<T>] {
-  if gone is some(id) { without_item(ranked, id) } else { ranked }
+spec fn without_withdrawn<T: Owned>(ranked: [Hit<T>], withdrawn: ItemId?) -> [Hit<T>] {
+  if withdrawn is some(id) { without_item(ranked, id) } else { ranked }
 }
 
 pub spec fn Matcher.has_queries_of(self, earlier: Matcher<T>) -> Bool {
@@ -124,8 +124,8 @@ spec fn are_reported<T: Owned>(
       and update.changes.describe(before[update.query].full_top(), after[update.query].full_top())
       and not update.changes.are_empty()
   })
-    and (every query, list in after {
-      (before.has(query) and identical(list.full_top(), before[query].full_top()))
+    and (every query, ranking in after {
+      (before.has(query) and identical(ranking.full_top(), before[query].full_top()))
         or any update in updates { update.query == query }
     })
     and (every j in 0..updates.size {
@@ -140,30 +140,30 @@ spec fn are_in_order<T: Owned>(updates: [Update<T>]) -> Bool {
   }
 }
 
-// Whether the timetable has each list's deadlines, and nothing else.
+// Whether the timetable has each ranking's deadlines, and nothing else.
 spec fn is_in_step<T: Owned>(expiries: Timetable, rankings: Map<QueryId, Ranking<T>>) -> Bool {
   every query: QueryId {
     expiries.has(query, rankings.get(query)?.deadlines else Deadlines {})
   }
 }
 
-// Whether just the list's provisional hits have receipts, until they expire, and scoring a receipt
-// again gives its hit's rank.
+// Whether just the ranking's provisional hits have receipts, until they expire, and scoring a
+// receipt again gives its hit's rank.
 spec fn has_receipts<T: Owned>(
   query: QueryId,
-  list: Ranking<T>,
+  ranking: Ranking<T>,
   items: Unconfirmed,
   index: TermIndex,
   now: Moment,
 ) -> Bool {
-  every hit in list.full {
+  every hit in ranking.full {
     if items.receipts.get(hit.id) is some(receipt) {
-      list.provisional.has(hit.id)
+      ranking.provisional.has(hit.id)
         and hit.expires == receipt.expires
         and index.matches(query, receipt.given_terms())
         and hit.score == index.score(query, receipt.given_terms())
     } else {
-      hit.expires <= now or not list.provisional.has(hit.id)
+      hit.expires <= now or not ranking.provisional.has(hit.id)
     }
   }
 }

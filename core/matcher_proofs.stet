@@ -1,22 +1,22 @@
-// Why a Matcher's lists, its timetable and its receipts stay in step.
+// Why a Matcher's rankings, its timetable and its receipts stay in step.
 part of matcher
 
 proof fn listed_hits_are_scheduled<T: Owned>(matcher: Matcher<T>, query: QueryId) {
   claim every hit in matcher.full_top(query) {
-    matcher.rankings.get(query) is some(list)
-      and list.due() is some(time)
+    matcher.rankings.get(query) is some(ranking)
+      and ranking.due() is some(time)
       and time <= hit.expires
       and matcher.expiries.listed.has(time, query)
   }
 
-  lists_are_current(matcher)
+  rankings_are_current(matcher)
 }
 
-proof fn lists_are_current<T: Owned>(matcher: Matcher<T>) {
-  claim every query, list in matcher.rankings {
-    identical(matcher.full_top(query), list.full_top())
+proof fn rankings_are_current<T: Owned>(matcher: Matcher<T>) {
+  claim every query, ranking in matcher.rankings {
+    identical(matcher.full_top(query), ranking.full_top())
   } by {
-    ranking.stale_hits_do_not_matter(list, matcher.now)
+    stale_hits_do_not_matter(ranking, matcher.now)
   }
 }
 
@@ -54,9 +54,13 @@ proof fn absent_item_changes_nothing<T: Owned>(ranked: [Hit<T>], id: ItemId) {
   claim if every hit in ranked { hit.id != id } { identical(without_item(ranked, id), ranked) }
 }
 
-proof fn unreached_list_stays<T: Owned>(revision: Revision<T>, query: QueryId, list: Ranking<T>) {
-  require revision.fits(query, list)
-  claim revision.reaches(query) or revision.turns(query, list, list)
+proof fn unreached_ranking_stays<T: Owned>(
+  revision: Revision<T>,
+  query: QueryId,
+  ranking: Ranking<T>,
+) {
+  require revision.fits(query, ranking)
+  claim revision.reaches(query) or revision.turns(query, ranking, ranking)
 }
 
 proof fn other_queries_keep_receipts<T: Owned>(
@@ -65,9 +69,9 @@ proof fn other_queries_keep_receipts<T: Owned>(
   changed: QueryId,
 ) {
   require index.differs_only_in(changed, matcher.index)
-  claim every query, list in matcher.rankings {
+  claim every query, ranking in matcher.rankings {
     if query != changed {
-      has_receipts(query, list, matcher.unconfirmed, index, matcher.now)
+      has_receipts(query, ranking, matcher.unconfirmed, index, matcher.now)
     }
   } by {
     prove every _, receipt in matcher.unconfirmed.receipts {
@@ -82,13 +86,14 @@ proof fn other_queries_keep_receipts<T: Owned>(
 proof fn expiry_keeps_receipts<T: Owned>(
   matcher: Matcher<T>,
   query: QueryId,
-  list: Ranking<T>,
+  ranking: Ranking<T>,
   items: Unconfirmed,
   now: Moment,
 ) {
   require matcher.has(query), now >= matcher.now, items.has_expired(matcher.unconfirmed, now)
-  require identical(list, matcher.rankings[query]) or list.has_expired(matcher.rankings[query], now)
-  claim has_receipts(query, list, items, matcher.index, now)
+  require identical(ranking, matcher.rankings[query])
+    or ranking.has_expired(matcher.rankings[query], now)
+  claim has_receipts(query, ranking, items, matcher.index, now)
 
   prove has_receipts(
     query,
@@ -103,10 +108,10 @@ proof fn receipt_finds_every_hit<T: Owned>(matcher: Matcher<T>, scored: Scored) 
   require matcher.unconfirmed.receipts.get(scored.id) is some(receipt)
     and scored.is_of(scored.id, receipt.given_terms(), receipt.expires, matcher.index)
   claim every query, _ in scored.scores { matcher.rankings.has(query) }
-  claim every query, list in matcher.rankings { scored.can_settle(query, list) }
+  claim every query, ranking in matcher.rankings { scored.can_settle(query, ranking) }
 }
 
-proof fn lists_know_what_is_provisional<T: Owned>(matcher: Matcher<T>, query: QueryId) {
+proof fn rankings_know_what_is_provisional<T: Owned>(matcher: Matcher<T>, query: QueryId) {
   spec alive = matcher.full_ranking(query)
   spec places = matcher.places(query)
 
@@ -117,8 +122,8 @@ proof fn lists_know_what_is_provisional<T: Owned>(matcher: Matcher<T>, query: Qu
     contenders(alive, places, matcher.rankings[query].provisional),
   )
 
-  ranking.stale_hits_do_not_matter(matcher.rankings[query], matcher.now)
-  ranking.contenders_ignore_other_ids(
+  stale_hits_do_not_matter(matcher.rankings[query], matcher.now)
+  contenders_ignore_other_ids(
     alive,
     places,
     matcher.provisional_ids(),
@@ -147,45 +152,45 @@ spec fn Revision.leaves(self, matcher: Matcher<T>, items: Unconfirmed) -> Bool {
     }
 }
 
-// Whether the query's list is as a Matcher needs it to be after the revision.
+// Whether the query's ranking is as a Matcher needs it to be after the revision.
 spec fn Revision.is_followed_by(
   self,
   matcher: Matcher<T>,
   query: QueryId,
-  list: Ranking<T>,
+  ranking: Ranking<T>,
   items: Unconfirmed,
 ) -> Bool {
-  kept = less(matcher.full_ranking(query), @withdrawn?.id)
-  list.places == matcher.places(query)
-    and list.is_current(matcher.now)
-    and has_receipts(query, list, items, matcher.index, matcher.now)
-    and (every hit in list.full {
+  kept = without_withdrawn(matcher.full_ranking(query), @withdrawn?.id)
+  ranking.places == matcher.places(query)
+    and ranking.is_current(matcher.now)
+    and has_receipts(query, ranking, items, matcher.index, matcher.now)
+    and (every hit in ranking.full {
       Int(hit.id) < matcher.items_added + Int(@arrival is not none)
     })
     and if @arrival is some(arrival) and arrival.hit_in(query) is some(hit) {
-      identical(unexpired(list.full, matcher.now), with_hit(kept, hit))
+      identical(unexpired(ranking.full, matcher.now), with_hit(kept, hit))
     } else {
-      identical(unexpired(list.full, matcher.now), kept)
+      identical(unexpired(ranking.full, matcher.now), kept)
     }
 }
 
-proof fn list_follows_revision<T: Owned>(
+proof fn ranking_follows_revision<T: Owned>(
   matcher: Matcher<T>,
   revision: Revision<T>,
   query: QueryId,
-  list: Ranking<T>,
+  ranking: Ranking<T>,
   items: Unconfirmed,
 ) {
-  require matcher.has(query), revision.turns(query, matcher.rankings[query], list)
+  require matcher.has(query), revision.turns(query, matcher.rankings[query], ranking)
   require revision.leaves(matcher, items)
-  claim revision.is_followed_by(matcher, query, list, items)
+  claim revision.is_followed_by(matcher, query, ranking, items)
 
   earlier = matcher.rankings[query]
-  kept = less(earlier.full, revision.withdrawn?.id)
+  kept = without_withdrawn(earlier.full, revision.withdrawn?.id)
   prove has_receipts(query, earlier, matcher.unconfirmed, matcher.index, matcher.now)
   prove every hit in kept { Int(hit.id) < matcher.items_added }
   prove every hit in kept {
-    list.provisional.has(hit.id) == earlier.provisional.has(hit.id)
+    ranking.provisional.has(hit.id) == earlier.provisional.has(hit.id)
   }
 
   prove every hit in kept {
@@ -193,41 +198,43 @@ proof fn list_follows_revision<T: Owned>(
   }
 
   if revision.arrival is some(arrival) and arrival.hit_in(query) is some(hit) {
-    prove identical(list.full, with_hit(kept, hit))
-    prove list.provisional.has(hit.id) != arrival.is_final
+    prove identical(ranking.full, with_hit(kept, hit))
+    prove ranking.provisional.has(hit.id) != arrival.is_final
     prove if items.receipts.get(hit.id) is some(receipt) {
       matcher.index.matches(query, receipt.given_terms())
         and hit.score == matcher.index.score(query, receipt.given_terms())
     }
 
-    prove every other in list.full {
+    prove every other in ranking.full {
       identical(other, hit) or any known in earlier.full { identical(known, other) }
     }
 
-    prove has_receipts(query, list, items, matcher.index, matcher.now)
+    prove has_receipts(query, ranking, items, matcher.index, matcher.now)
   } else {
-    prove identical(list.full, kept)
-    prove has_receipts(query, list, items, matcher.index, matcher.now)
+    prove identical(ranking.full, kept)
+    prove has_receipts(query, ranking, items, matcher.index, matcher.now)
   }
 
   prove identical(
     unexpired(kept, matcher.now),
-    less(matcher.full_ranking(query), revision.withdrawn?.id),
+    without_withdrawn(matcher.full_ranking(query), revision.withdrawn?.id),
   )
 }
 
-proof fn lists_follow_revision<T: Owned>(
+proof fn rankings_follow_revision<T: Owned>(
   matcher: Matcher<T>,
   revision: Revision<T>,
   rankings: Map<QueryId, Ranking<T>>,
   items: Unconfirmed,
 ) {
-  require every query, list in rankings {
-    matcher.has(query) and revision.turns(query, matcher.rankings[query], list)
+  require every query, ranking in rankings {
+    matcher.has(query) and revision.turns(query, matcher.rankings[query], ranking)
   }
 
   require revision.leaves(matcher, items)
-  claim every query, list in rankings { revision.is_followed_by(matcher, query, list, items) } by {
-    list_follows_revision(matcher, revision, query, list, items)
+  claim every query, ranking in rankings {
+    revision.is_followed_by(matcher, query, ranking, items)
+  } by {
+    ranking_follows_revision(matcher, revision, query, ranking, items)
   }
 }

@@ -31,19 +31,19 @@ fn Revision.queries(self) -> List<QueryId> {
 }
 
 // Returns none if the query's list stays as it was.
-fn Revision.apply(self, query: QueryId, edit list: Ranking<T>) -> Changes<T>? {
-  proved require @fits(query, list), @reaches(query)
-  claim @turns(query, old list, list)
-  claim is_report_of(result, (old list).full_top(), list.full_top())
+fn Revision.apply(self, query: QueryId, edit ranking: Ranking<T>) -> Changes<T>? {
+  proved require @fits(query, ranking), @reaches(query)
+  claim @turns(query, old ranking, ranking)
+  claim is_report_of(result, (old ranking).full_top(), ranking.full_top())
 
-  proof if @withdrawn is some(gone) { absent_item_changes_nothing(list.full, gone.id) }
+  proof if @withdrawn is some(gone) { absent_item_changes_nothing(ranking.full, gone.id) }
   leaving = @withdrawn?.rank_in(query)
   if @arrival is some(arrival) and arrival.hit_in(query) is some(hit) {
-    rank = leaving else return list.offer(hit, arrival.is_final)
-    return list.exchange(rank, hit, arrival.is_final)
+    rank = leaving else return ranking.offer(hit, arrival.is_final)
+    return ranking.exchange(rank, hit, arrival.is_final)
   }
 
-  list.withdraw(try leaving)
+  ranking.withdraw(try leaving)
 }
 
 // Numbers an item and offers it to the queries. If it's a correction, they give up the old one too.
@@ -85,8 +85,8 @@ fn Matcher.take_in(
   }
 
   proof if revision.withdrawn is some(gone) { receipt_finds_every_hit(old self, gone) }
-  updates = revise_lists(edit @rankings, edit @expiries, revision)
-  proof lists_follow_revision(old self, revision, @rankings, @unconfirmed)
+  updates = revise_rankings(edit @rankings, edit @expiries, revision)
+  proof rankings_follow_revision(old self, revision, @rankings, @unconfirmed)
 
   // These steps spare a long search, which could fail in an importer with claims.
   prove revision.withdrawn?.id == replaced
@@ -101,7 +101,7 @@ fn Matcher.take_in(
 }
 
 // Returns an update for each list that changed, in order of registration.
-fn revise_lists<T: Owned>(
+fn revise_rankings<T: Owned>(
   edit rankings: Map<QueryId, Ranking<T>>,
   edit expiries: Timetable,
   revision: Revision<T>,
@@ -111,10 +111,10 @@ fn revise_lists<T: Owned>(
     if revision.reaches(query) { rankings.has(query) }
   }
 
-  proved require every query, list in rankings { revision.fits(query, list) }
+  proved require every query, ranking in rankings { revision.fits(query, ranking) }
   claim is_in_step(expiries, rankings)
   claim every query: QueryId { rankings.has(query) == (old rankings).has(query) }
-  claim every query, list in rankings { revision.turns(query, (old rankings)[query], list) }
+  claim every query, ranking in rankings { revision.turns(query, (old rankings)[query], ranking) }
   claim are_reported(result, old rankings, rankings) and are_in_order(result)
   claim never panics
   claim terminates
@@ -123,11 +123,11 @@ fn revise_lists<T: Owned>(
   queries = revision.queries()
   for at, query in queries {
     invariant is_in_step(expiries, rankings)
-    invariant every other, list in rankings {
+    invariant every other, ranking in rankings {
       if queries[..at].has(other) {
-        revision.turns(other, (old rankings)[other], list)
+        revision.turns(other, (old rankings)[other], ranking)
       } else {
-        identical(list, (old rankings)[other])
+        identical(ranking, (old rankings)[other])
       }
     }
 
@@ -138,52 +138,57 @@ fn revise_lists<T: Owned>(
     spec earlier = rankings
     prove revision.reaches(query) and not queries[..at].has(query)
     prove earlier.has(query) and identical(earlier[query], (old rankings)[query])
-    edit list = rankings[query]
-    was_due = list.deadlines
-    report = revision.apply(query, edit list)
-    expiries.move(query, from: was_due, to: list.deadlines)
+    edit ranking = rankings[query]
+    was_due = ranking.deadlines
+    report = revision.apply(query, edit ranking)
+    expiries.move(query, from: was_due, to: ranking.deadlines)
     proof one_more_is_reported(updates, query, report, old rankings, earlier, rankings)
     if report is some(changed) { updates.push(Update { query, changes: changed }) }
   }
 
-  prove every query, list in rankings { revision.turns(query, (old rankings)[query], list) } by {
-    unreached_list_stays(revision, query, (old rankings)[query])
+  prove every query, ranking in rankings {
+    revision.turns(query, (old rankings)[query], ranking)
+  } by {
+    unreached_ranking_stays(revision, query, (old rankings)[query])
   }
 
   updates.sort_by(update => update.query)
   updates
 }
 
-fn confirm_in_lists<T: Owned>(
+fn confirm_in_rankings<T: Owned>(
   edit rankings: Map<QueryId, Ranking<T>>,
   edit expiries: Timetable,
   confirmed: Scored,
 ) {
   proved require is_in_step(expiries, rankings)
   proved require every query, _ in confirmed.scores { rankings.has(query) }
-  proved require every query, list in rankings { confirmed.can_settle(query, list) }
+  proved require every query, ranking in rankings { confirmed.can_settle(query, ranking) }
   claim is_in_step(expiries, rankings)
   claim every query: QueryId { rankings.has(query) == (old rankings).has(query) }
-  claim every query, list in rankings { list.has_confirmed((old rankings)[query], confirmed.id) }
+  claim every query, ranking in rankings {
+    ranking.has_confirmed((old rankings)[query], confirmed.id)
+  }
+
   claim never panics
   claim terminates
 
   for query, score in confirmed.scores {
     invariant is_in_step(expiries, rankings)
     invariant every other: QueryId { rankings.has(other) == (old rankings).has(other) }
-    invariant every other, list in rankings {
+    invariant every other, ranking in rankings {
       if confirmed.scores.has(other) and not _rest.has(other) {
-        list.has_confirmed((old rankings)[other], confirmed.id)
+        ranking.has_confirmed((old rankings)[other], confirmed.id)
       } else {
-        identical(list, (old rankings)[other])
+        identical(ranking, (old rankings)[other])
       }
     }
 
     proof timetable_has_room(expiries, rankings)
-    edit list = rankings[query]
-    was_due = list.deadlines
-    list.confirm(Rank { score, expires: confirmed.expires, id: confirmed.id })
-    expiries.move(query, from: was_due, to: list.deadlines)
+    edit ranking = rankings[query]
+    was_due = ranking.deadlines
+    ranking.confirm(Rank { score, expires: confirmed.expires, id: confirmed.id })
+    expiries.move(query, from: was_due, to: ranking.deadlines)
   }
 }
 
@@ -217,10 +222,11 @@ spec fn Scored.is_of(
     and (every query, score in @scores { score == index.score(query, terms) })
 }
 
-// Whether the list's hit for this item, if it has one, is provisional and can be found by its rank.
-spec fn Scored.can_settle<T: Owned>(self, query: QueryId, list: Ranking<T>) -> Bool {
-  rank = @rank_in(query) else return every hit in list.full { hit.id != @id }
-  list.can_settle(rank)
+// Whether the ranking's hit for this item, if it has one, is provisional and can be found by its
+// rank.
+spec fn Scored.can_settle<T: Owned>(self, query: QueryId, ranking: Ranking<T>) -> Bool {
+  rank = @rank_in(query) else return every hit in ranking.full { hit.id != @id }
+  ranking.can_settle(rank)
 }
 
 spec fn Revision.reaches(self, query: QueryId) -> Bool {
@@ -228,17 +234,17 @@ spec fn Revision.reaches(self, query: QueryId) -> Bool {
     or (@arrival is some(arrival) and arrival.scored.scores.has(query))
 }
 
-spec fn Revision.fits(self, query: QueryId, list: Ranking<T>) -> Bool {
-  (if @withdrawn is some(gone) { gone.can_settle(query, list) })
+spec fn Revision.fits(self, query: QueryId, ranking: Ranking<T>) -> Bool {
+  (if @withdrawn is some(gone) { gone.can_settle(query, ranking) })
     and (if @arrival is some(arrival) {
-      every hit in list.full { hit.id < arrival.scored.id }
+      every hit in ranking.full { hit.id < arrival.scored.id }
     })
 }
 
 spec fn Revision.turns(self, query: QueryId, before: Ranking<T>, after: Ranking<T>) -> Bool {
   opaque
 
-  kept = less(before.full, @withdrawn?.id)
+  kept = without_withdrawn(before.full, @withdrawn?.id)
   after.places == before.places
     and if @arrival is some(arrival) and arrival.hit_in(query) is some(hit) {
       identical(after.full, with_hit(kept, hit))
