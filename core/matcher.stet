@@ -115,9 +115,11 @@ pub fn Matcher.set_places(edit self, query: QueryId, places: Size) -> List<Updat
     fail CannotSetPlaces { query, reason: :discarded_until(time) }
   }
 
-  was_due = ranking.deadlines
-  report = ranking.set_places(places, proof_only(@now))
-  @expiries.move(query, from: was_due, to: ranking.deadlines)
+  now: ProofOnly<Moment> = proof_only(@now)
+  report = change_ranking(edit ranking, query, edit @expiries, (edit resized) => {
+    resized.set_places(places, now)
+  })
+
   if report is some(changed) { [Update { query, changes: changed }] } else { [] }
 }
 
@@ -288,66 +290,16 @@ pub fn Matcher.advance(edit self, now: Moment) -> List<Update<T>> fails ClockWen
   @now = now
   @unconfirmed.expire(now)
 
-  var updates = List<Update<T>>()
-  while @expiries.next_due(now) is some(query) {
-    decreases @rankings.entry_list().count(entry => not entry.value.is_current(now))
-    invariant are_reported(updates, old @rankings, @rankings)
-    invariant every update in updates {
-      @rankings.get(update.query) is some(ranking) and ranking.is_current(now)
-    }
+  updates = expire_rankings(edit @rankings, edit @expiries, now)
 
-    invariant every update in updates {
-      (old @rankings).get(update.query) is some(ranking)
-        and ranking.due() is some(time)
-        and time <= now
-    }
-
-    invariant updates.size > 0 or every other, ranking in @rankings {
-      ranking.deadlines.listed == (old @rankings)[other].deadlines.listed
-    }
-
-    // A ranking is either untouched or finished, so none is reported twice.
-    invariant every other, ranking in @rankings {
-      identical(ranking, (old @rankings)[other]) or ranking.has_expired((old @rankings)[other], now)
-    }
-
-    invariant is_in_step(@expiries, @rankings)
-
-    // Some types of item prove without this, but not those that hold a float.
-    invariant every _, ranking in @rankings {
-      every hit in ranking.full { Int(hit.id) < @items_added }
-    }
-
-    proof timetable_has_room(@expiries, @rankings)
-    spec earlier = @rankings
-    prove earlier.has(query) and not earlier[query].is_current(now)
-    edit ranking = @rankings[query]
-    was_due = ranking.deadlines
-    report = ranking.expire(now)
-    @expiries.move(query, from: was_due, to: ranking.deadlines)
-    prove @rankings[query].is_current(now)
-    proof one_more_is_reported(updates, query, report, old @rankings, earlier, @rankings)
-    if report is some(changed) { updates.push(Update { query, changes: changed }) }
-  }
-
+  // This spares a long search, which could fail in an importer with claims.
   prove every query, ranking in @rankings {
     has_receipts(query, ranking, @unconfirmed, @index, now)
+      and every hit in ranking.full { Int(hit.id) < @items_added }
   } by {
-    expiry_keeps_receipts(old self, query, ranking, @unconfirmed, now)
+    ranking_follows_expiry(old self, query, ranking, @unconfirmed, now)
   }
 
-  prove if updates.first() is some(update) {
-    (old @rankings).get(update.query) is some(ranking)
-      and ranking.deadlines.listed is some(time)
-      and time <= now
-      and (old @expiries).listed.has(time, update.query)
-  }
-
-  prove if updates.size == 0 and (old @expiries).listed.first() is some((time, query)) {
-    @rankings.get(query) is some(ranking) and ranking.deadlines.listed == time and time > now
-  }
-
-  updates.sort_by(update => update.query)
   updates
 }
 

@@ -83,7 +83,7 @@ proof fn other_queries_keep_receipts<T: Owned>(
   }
 }
 
-proof fn expiry_keeps_receipts<T: Owned>(
+proof fn ranking_follows_expiry<T: Owned>(
   matcher: Matcher<T>,
   query: QueryId,
   ranking: Ranking<T>,
@@ -94,6 +94,7 @@ proof fn expiry_keeps_receipts<T: Owned>(
   require identical(ranking, matcher.rankings[query])
     or ranking.has_expired(matcher.rankings[query], now)
   claim has_receipts(query, ranking, items, matcher.index, now)
+  claim every hit in ranking.full { Int(hit.id) < matcher.items_added }
 
   prove has_receipts(
     query,

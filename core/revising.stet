@@ -1,4 +1,4 @@
-// How a call's items reach the queries that they match, and no others.
+// How a call's items, or the passing of time, reach the rankings that they affect, and no others.
 part of matcher
 
 // An item, with its score for each query that it matches.
@@ -138,10 +138,10 @@ fn revise_rankings<T: Owned>(
     spec earlier = rankings
     prove revision.reaches(query) and not queries[..at].has(query)
     prove earlier.has(query) and identical(earlier[query], (old rankings)[query])
-    edit ranking = rankings[query]
-    was_due = ranking.deadlines
-    report = revision.apply(query, edit ranking)
-    expiries.move(query, from: was_due, to: ranking.deadlines)
+    report = change_ranking(edit rankings[query], query, edit expiries, (edit ranking) => {
+      revision.apply(query, edit ranking)
+    })
+
     proof one_more_is_reported(updates, query, report, old rankings, earlier, rankings)
     if report is some(changed) { updates.push(Update { query, changes: changed }) }
   }
@@ -185,11 +185,98 @@ fn confirm_in_rankings<T: Owned>(
     }
 
     proof timetable_has_room(expiries, rankings)
-    edit ranking = rankings[query]
-    was_due = ranking.deadlines
-    ranking.confirm(Rank { score, expires: confirmed.expires, id: confirmed.id })
-    expiries.move(query, from: was_due, to: ranking.deadlines)
+    rank = Rank { score, expires: confirmed.expires, id: confirmed.id }
+    change_ranking(edit rankings[query], query, edit expiries, (edit ranking) => {
+      ranking.confirm(rank)
+    })
   }
+}
+
+// Drops the hits that have expired, and visits only the rankings that retain one. Returns an update
+// for each list that changed, in order of registration.
+fn expire_rankings<T: Owned>(
+  edit rankings: Map<QueryId, Ranking<T>>,
+  edit expiries: Timetable,
+  now: Moment,
+) -> List<Update<T>> {
+  proved require is_in_step(expiries, rankings)
+  claim is_in_step(expiries, rankings)
+  claim every query: QueryId { rankings.has(query) == (old rankings).has(query) }
+  claim every _, ranking in rankings { ranking.is_current(now) }
+  claim every query, ranking in rankings {
+    identical(ranking, (old rankings)[query]) or ranking.has_expired((old rankings)[query], now)
+  }
+
+  claim are_reported(result, old rankings, rankings) and are_in_order(result)
+  claim (result.size > 0) == ((old expiries).listed.first() is some((due, _)) and due <= now)
+  claim never panics
+  claim terminates
+
+  var updates = List<Update<T>>()
+  while expiries.next_due(now) is some(query) {
+    decreases rankings.entry_list().count(entry => not entry.value.is_current(now))
+    invariant are_reported(updates, old rankings, rankings)
+    invariant every update in updates {
+      rankings.get(update.query) is some(ranking) and ranking.is_current(now)
+    }
+
+    invariant every update in updates {
+      (old rankings).get(update.query) is some(ranking)
+        and ranking.due() is some(time)
+        and time <= now
+    }
+
+    invariant updates.size > 0 or every other, ranking in rankings {
+      ranking.deadlines.listed == (old rankings)[other].deadlines.listed
+    }
+
+    // A ranking is either untouched or finished, so none is reported twice.
+    invariant every other, ranking in rankings {
+      identical(ranking, (old rankings)[other]) or ranking.has_expired((old rankings)[other], now)
+    }
+
+    invariant is_in_step(expiries, rankings)
+
+    proof timetable_has_room(expiries, rankings)
+    spec earlier = rankings
+    prove earlier.has(query) and not earlier[query].is_current(now)
+    report = change_ranking(edit rankings[query], query, edit expiries, (edit ranking) => {
+      ranking.expire(now)
+    })
+
+    prove rankings[query].is_current(now)
+    proof one_more_is_reported(updates, query, report, old rankings, earlier, rankings)
+    if report is some(changed) { updates.push(Update { query, changes: changed }) }
+  }
+
+  prove if updates.first() is some(update) {
+    (old rankings).get(update.query) is some(ranking)
+      and ranking.deadlines.listed is some(time)
+      and time <= now
+      and (old expiries).listed.has(time, update.query)
+  }
+
+  prove if updates.size == 0 and (old expiries).listed.first() is some((time, query)) {
+    rankings.get(query) is some(ranking) and ranking.deadlines.listed == time and time > now
+  }
+
+  updates.sort_by(update => update.query)
+  updates
+}
+
+// Makes a change to a query's ranking, and moves its entry in the timetable to match. Each caller
+// proves this for the change that it passes. With a claim or a step of its own, it would have to be
+// proved for any ranking at all.
+inline fn change_ranking<T: Owned, Report>(
+  edit ranking: Ranking<T>,
+  query: QueryId,
+  edit expiries: Timetable,
+  change: fn(edit Ranking<T>) -> Report,
+) -> Report {
+  was_due = ranking.deadlines
+  report = change(edit ranking)
+  expiries.move(query, from: was_due, to: ranking.deadlines)
+  report
 }
 
 // Uses up a provisional item's receipt, and scores the item again. A query that was registered
