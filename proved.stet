@@ -75,7 +75,23 @@ pub proof fn order_of_arrival_is_ignored(one: Matcher<Text>, other: Matcher<Text
   arrival_order.same_items_rank_alike(ours, theirs)
 }
 
-// A copy of a list that's kept from the updates alone stays equal to the real one.
+// Whether a copy of a query's old list accepts its update, if it has one, and then equals the list
+// that the matcher has now.
+fn replay_catches_up<T: Owned + Copy + Equal>(
+  take list: List<Hit<T>>,
+  updates: [Update<T>],
+  query: QueryId,
+  matcher: Matcher<T>,
+) -> Bool {
+  if updates.first_where(update => update.query == query) is some(update) {
+    update.changes.replay(edit list) catch _ { return false }
+  }
+
+  matcher.top(query) == list
+}
+
+// A copy of a list that's kept from the updates alone stays equal to the real one, after each kind
+// of call.
 pub fn copy_follows_add(
   take matcher: Matcher<Text>,
   query: QueryId,
@@ -86,39 +102,27 @@ pub fn copy_follows_add(
   claim result
   claim never panics except [next_number, term_index.add_product]
 
-  var list = matcher.top(query) else return true
+  before = matcher.top(query) else return true
   updates = matcher.add(item, terms, expires)
-  if updates.first_where(update => update.query == query) is some(update) {
-    update.changes.replay(edit list) catch _ { return false }
-  }
-
-  matcher.top(query) == list
+  replay_catches_up(before, updates, query, matcher)
 }
 
-// This one has items of Int, so that `replay` is proved for both types.
+// This one has items of Int, so that `replay` is proved for those too.
 pub fn copy_follows_advance(take matcher: Matcher<Int>, query: QueryId, now: Moment) -> Bool {
   claim result
   claim never panics
 
-  var list = matcher.top(query) else return true
+  before = matcher.top(query) else return true
   updates = matcher.advance(now) catch _ { List<Update<Int>>() }
-  if updates.first_where(update => update.query == query) is some(update) {
-    update.changes.replay(edit list) catch _ { return false }
-  }
-
-  matcher.top(query) == list
+  replay_catches_up(before, updates, query, matcher)
 }
 
 pub fn copy_follows_withdraw(take matcher: Matcher<Text>, query: QueryId, id: ItemId) -> Bool {
   claim result
 
-  var list = matcher.top(query) else return true
+  before = matcher.top(query) else return true
   updates = matcher.withdraw(id) catch _ { List<Update<Text>>() }
-  if updates.first_where(update => update.query == query) is some(update) {
-    update.changes.replay(edit list) catch _ { return false }
-  }
-
-  matcher.top(query) == list
+  replay_catches_up(before, updates, query, matcher)
 }
 
 pub fn copy_follows_correct(
@@ -131,13 +135,9 @@ pub fn copy_follows_correct(
 ) -> Bool {
   claim result
 
-  var list = matcher.top(query) else return true
+  before = matcher.top(query) else return true
   (_, updates) = matcher.correct(id, item, terms, expires) catch _ { (id, List<Update<Text>>()) }
-  if updates.first_where(update => update.query == query) is some(update) {
-    update.changes.replay(edit list) catch _ { return false }
-  }
-
-  matcher.top(query) == list
+  replay_catches_up(before, updates, query, matcher)
 }
 
 pub fn copy_follows_set_places(
@@ -148,13 +148,9 @@ pub fn copy_follows_set_places(
 ) -> Bool {
   claim result
 
-  var list = matcher.top(query) else return true
+  before = matcher.top(query) else return true
   updates = matcher.set_places(changed, places) catch _ { List<Update<Text>>() }
-  if updates.first_where(update => update.query == query) is some(update) {
-    update.changes.replay(edit list) catch _ { return false }
-  }
-
-  matcher.top(query) == list
+  replay_catches_up(before, updates, query, matcher)
 }
 
 // A list that's allowed to change its places misses no unexpired match, whatever had been
@@ -198,7 +194,11 @@ pub fn other_query_is_left_alone(
 }
 
 // No list shows an item that has just been withdrawn.
-pub fn retraction_is_not_shown(take matcher: Matcher<Text>, query: QueryId, id: ItemId) -> Bool {
+pub fn withdrawn_item_is_not_shown(
+  take matcher: Matcher<Text>,
+  query: QueryId,
+  id: ItemId,
+) -> Bool {
   claim result
 
   _ = matcher.withdraw(id) catch _ { return true }
@@ -207,7 +207,7 @@ pub fn retraction_is_not_shown(take matcher: Matcher<Text>, query: QueryId, id: 
 }
 
 // A new provisional item can be withdrawn, and whatever it outranked, that leaves no hole.
-pub fn retraction_leaves_no_hole(
+pub fn withdrawal_leaves_no_hole(
   take matcher: Matcher<Text>,
   query: QueryId,
   item: Text,
@@ -256,8 +256,8 @@ pub fn repeat_is_refused(repeated: Changes<Text>, take list: List<Hit<Text>>) ->
   false
 }
 
-// An importer's release proves the calls again for its own type of item. That's hardest if the type
-// holds a float, so this one does, and goes through every call.
+// An importer that has any claim of its own proves the calls again for its type of item. That's
+// hardest if the type holds a float, so this one does, and goes through every call.
 pub data Reading { name: Text, level: F64 }
 
 // A query that's unregistered is forgotten, whatever it held.
