@@ -25,10 +25,11 @@ expect_released() (
   out/main | diff expected -
 )
 
-# Prints the nth whole program in README.md.
-example() {
-  awk -v wanted="$1" '/^import / { seen += 1; inside = 1 } /^```/ { inside = 0 }
-    inside && seen == wanted' README.md
+# Prints README.md's nth block of code in the given language.
+readme_block() {
+  awk -v fence="\`\`\`$1" -v wanted="$2" '/^```$/ { inside = 0 }
+    inside && seen == wanted
+    $0 == fence { seen += 1; inside = 1 }' README.md
 }
 
 expect_every_call_released() {
@@ -65,13 +66,8 @@ fn main() {
 END
 }
 
-example 1 | expect_released first "Storm tonight scores 3
-Rain all week scores 2"
-
-example 2 | expect_released second "1 list changed
-Storm tomorrow
-too late: no unexpired provisional item has the id 1"
-
-example 3 | expect_released third "Rain all week enters at 1"
+for n in 1 2; do
+  readme_block stet $n | expect_released "example$n" "$(readme_block text $n)"
+done
 
 for_each_item_type expect_every_call_released
