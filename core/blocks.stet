@@ -79,8 +79,10 @@ internal fn Block.overtake(
     (old @candidates)[..start]
       + (old @candidates)[start..].map(candidate => challenged(candidate, expires)),
   )
-  prove has_noted_hopeless(discards, old discards, @candidates, places)
   prove has_noted(discards, old discards, old @candidates, @candidates)
+
+  // Each hopeless candidate has been noted, so the discards cover those that are about to go.
+  prove has_noted_hopeless(discards, old discards, @candidates, places)
   prove has_noted(discards, old discards, @candidates, hopeful(@candidates, places))
   @drop_hopeless(places)
 }

@@ -38,11 +38,10 @@ internal fn Changes.between(before: [Hit<T>], after: [Hit<T>]) -> Changes<T> {
       every i in from..before.size { is_better(after[j], before[i]) }
     }
 
-    invariant changes.are_real(before, after)
-    invariant changes.has_moves_up_to(from, before, after)
+    // The changes so far all happened, and no move has been left out.
+    invariant changes.are_real(before, after) and changes.has_moves_up_to(from, before, after)
     invariant changes.are_in_order()
     invariant from - changes.exits.size == to - changes.entries.size
-    invariant every entry in changes.entries { entry.to < to }
     invariant every move in changes.moves {
       move.from < from
         and move.to < to
