@@ -2,7 +2,7 @@
 # Checks that an importer with a claim of its own can be proved. Any claim makes it prove the
 # package's again for its type of item, without the help of proofs/found/.
 #
-# Run it from the project's top, after any change to core/. It takes up to a minute for each project.
+# Run it from the project's top, after any change to core/. Each project takes up to a minute.
 set -eu
 
 . test/importer_helpers.sh
